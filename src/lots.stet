@@ -1,0 +1,136 @@
+// What makes a group of bales a lot. `Lot.of` is the only way to make one.
+import ./wool { Amount, Bale, Limits, Reading, Tolerance }
+
+pub type Lot {
+  pub readonly brand: Text,
+  pub readonly bales: List<Bale>,
+  pub readonly averages: List<Amount>,  // One for each test, by weight, to the nearest thousandth.
+  pub readonly declarations: List<Text>,
+}
+  claim every bale in @bales { bale.brand == @brand }
+  claim every bale in @bales {
+    every declared in bale.declarations { @declarations.has(declared) }
+  }
+
+// The specification works in thousandths, with exact arithmetic.
+pub spec fn result_of(bale: Bale, test: Int) -> Int {
+  if bale.results.get(test) is some(some(reading)) { reading.units } else { 0 }
+}
+
+pub spec fn weight_of(bales: [Bale]) -> Int { bales.sum(bale => bale.weight.units) }
+
+pub spec fn weighted_sum_of(bales: [Bale], test: Int) -> Int {
+  bales.sum(bale => bale.weight.units * result_of(bale, test))
+}
+
+// This is |result - average| <= tolerance for every bale, multiplied through by the total weight.
+pub spec fn all_within(bales: [Bale], test: Int, tolerance: Int) -> Bool {
+  every bale in bales {
+    (result_of(bale, test) - tolerance) * weight_of(bales)
+      <= weighted_sum_of(bales, test)
+      <= (result_of(bale, test) + tolerance) * weight_of(bales)
+  }
+}
+
+pub spec fn is_valid_lot(bales: [Bale], limits: Limits) -> Bool {
+  limits.min_bales <= bales.size <= limits.max_bales
+    and (every bale in bales { bale.brand == bales[0].brand })
+    and every test in 0..limits.tests.size {
+      (every bale in bales { bale.has_result(test) })
+        and all_within(bales, test, limits.tests[test].tolerance.units)
+    }
+}
+
+// An exact average by weight, in thousandths, kept as a fraction.
+data Average { weighted_sum: i128, weight: i128 }
+
+fn Average.of(bales: [Bale], test: Int) -> Average {
+  claim result.weight == weight_of(bales) and result.weighted_sum == weighted_sum_of(bales, test)
+
+  var weighted_sum: i128 = 0, weight: i128 = 0
+  for at, bale in bales {
+    invariant weight == weight_of(bales[..at])
+    invariant weighted_sum == weighted_sum_of(bales[..at], test)
+
+    weight += bale.weight.units
+    weighted_sum += bale.weight.units * bale.reading(test).units
+  }
+
+  Average { weighted_sum, weight }
+}
+
+fn Average.is_near(self, reading: Reading, tolerance: Tolerance) -> Bool {
+  (reading.units - tolerance.units) * @weight
+    <= @weighted_sum
+    <= (reading.units + tolerance.units) * @weight
+}
+
+// Rounds to the nearest thousandth, and upward from a half.
+fn Average.rounded(self) -> Amount {
+  require @weight > 0
+  claim (2 * result.units - 1) * @weight <= 2 * @weighted_sum < (2 * result.units + 1) * @weight
+
+  Amount.units(Int((2 * @weighted_sum + @weight).floor_div(2 * @weight)))
+}
+
+// Returns the position of a bale that's out of tolerance of the average of all these bales.
+pub fn find_outlier(bales: [Bale], test: Int, tolerance: Tolerance) -> Int? {
+  claim (result is none) == all_within(bales, test, tolerance.units)
+
+  average = Average.of(bales, test)
+  bales.find_where(bale => not average.is_near(bale.reading(test), tolerance))
+}
+
+fn declarations_on(bales: [Bale]) -> List<Text> {
+  claim every bale in bales {
+    every declared in bale.declarations { result.has(declared) }
+  }
+
+  var declarations = List<Text>()
+  for bale in bales {
+    for declared in bale.declarations { declarations.push_unique(declared) }
+  }
+
+  declarations
+}
+
+// The average in the catalog is the true one to the nearest thousandth, and a buyer who checks any
+// bale against that rounded figure also finds it within tolerance.
+pub spec fn shows_fair_average(bales: [Bale], test: Int, tolerance: Int, shown: Int) -> Bool {
+  (2 * shown - 1) * weight_of(bales)
+      <= 2 * weighted_sum_of(bales, test)
+      < (2 * shown + 1) * weight_of(bales)
+    and every bale in bales { -tolerance <= result_of(bale, test) - shown <= tolerance }
+}
+
+pub spec fn Lot.meets(self, limits: Limits) -> Bool {
+  is_valid_lot(@bales, limits)
+    and @averages.size == limits.tests.size
+    and every test in 0..limits.tests.size {
+      shows_fair_average(@bales, test, limits.tests[test].tolerance.units, @averages[test].units)
+    }
+}
+
+// Returns none if these bales can't be sold as one lot.
+pub fn Lot.of(bales: [Bale], limits: Limits) -> Lot? {
+  claim (result is not none) == is_valid_lot(bales, limits)
+  claim if result is some(lot) { lot.bales == bales and lot.meets(limits) }
+
+  if not (limits.min_bales <= bales.size <= limits.max_bales) { return none }
+  brand = bales[0].brand
+  if not bales.all(bale => bale.brand == brand and bale.is_fully_tested(limits)) { return none }
+
+  var averages = List<Amount>()
+  for test, lab_test in limits.tests {
+    if find_outlier(bales, test, lab_test.tolerance) is not none { return none }
+    averages.push(Average.of(bales, test).rounded())
+  }
+
+  Lot { brand, bales, averages, declarations: declarations_on(bales) }
+}
+
+pub fn Lot.weight(self) -> Amount {
+  claim result.units == weight_of(@bales)
+
+  @bales.sum(bale => bale.weight)
+}
