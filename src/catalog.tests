@@ -1,0 +1,18 @@
+import sim
+import tasks
+import ./samples { bale, micron_limits }
+
+test "each bale goes where the plan puts it" {
+  bales = [bale(18), bale(25), bale(30), bale(19), bale(25.5)]
+  plan = Plan { lot_count: 2, lot_of: [0, 1, none, 0, 1] }
+  catalog = Catalog.of(bales, plan, micron_limits(2, 4))
+  expect catalog.lots.map(lot => lot.bales) == [[bale(18), bale(19)], [bale(25), bale(25.5)]]
+  expect catalog.leftovers == [bale(30)]
+}
+
+test "a plan with a bad lot never becomes a catalog" {
+  bales = [bale(18), each(bale(25), bale(18, brand: "B"), bale(none))]
+  plan = Plan { lot_count: 1, lot_of: [0, 0] }
+  sim.allow_panics(1)
+  expect tasks.isolated(() => Catalog.of(bales, plan, micron_limits(2, 4))) fails
+}
