@@ -1,5 +1,5 @@
 // Bales and limits for the tests of several modules.
-import ./wool { Bale, LabTest, Limits, Reading, Tolerance, Weight }
+import ./wool { Amount, Bale, LabTest, Limits, Reading, Tolerance, Weight }
 
 pub fn bale(
   micron: Reading?,
@@ -14,4 +14,45 @@ pub fn bale(
 
 pub fn micron_limits(min_bales: Int, max_bales: Int, tolerance: Tolerance = 1) -> Limits {
   Limits { min_bales, max_bales, tests: [LabTest { name: "micron", tolerance }] }
+}
+
+// A generated bale. It has few possible values, so that bales often tie or sit at a tolerance.
+pub data Sample {
+  is_other_brand: Rare,
+  is_declared: Rare,
+  is_untested: Rare,
+  weight: Step,
+  micron: Step,
+  strength: Step,
+}
+
+pub type Rare = Int where 0 <= it <= 7  // True if it's 5.
+pub type Step = Int where 0 <= it <= 6
+pub data SampleLimits { extra_min: Slack, extra_max: Slack, micron: Slack, strength: Slack }
+pub type Slack = Int where 0 <= it <= 3
+
+pub fn bales_from(samples: [Sample]) -> List<Bale> {
+  List.filled_by(samples.size, at => {
+    sample = samples[at]
+    micron: Reading = Amount.units(18_000 + 500 * sample.micron)
+    strength: Reading = Amount.units(1000 * sample.strength - 2000)
+    Bale {
+      id: "{at}",
+      brand: if sample.is_other_brand == 5 { "B" } else { "A" },
+      weight: Amount.units(50_000 * (sample.weight + 1)),
+      results: [micron, if sample.is_untested == 5 { none } else { strength }],
+      declarations: if sample.is_declared == 5 { ["fault {sample.weight}"] } else { [] },
+    }
+  })
+}
+
+pub fn SampleLimits.limits(self) -> Limits {
+  Limits {
+    min_bales: 1 + @extra_min,
+    max_bales: 1 + @extra_min + @extra_max,
+    tests: [
+      LabTest { name: "micron", tolerance: Amount.units(500 * @micron) },
+      LabTest { name: "strength", tolerance: Amount.units(1000 * @strength) },
+    ],
+  }
 }

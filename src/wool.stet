@@ -21,6 +21,14 @@ pub data LabTest { name: Text, tolerance: Tolerance }
 pub data Limits { min_bales: Int, max_bales: Int, tests: List<LabTest> }
   where 1 <= min_bales <= max_bales
 
+// The search puts bales together only if they're in the same pool. Declared bales have their own,
+// so that a clean bale is never sold under another's declaration.
+pub data Pool { brand: Text, is_declared: Bool }
+
+pub fn Bale.pool(self) -> Pool {
+  Pool { brand: @brand, is_declared: not @declarations.is_empty() }
+}
+
 pub fn Bale.has_result(self, test: Int) -> Bool {
   claim result == (0 <= test < @results.size and @results[test] is not none)
 
