@@ -50,6 +50,16 @@ pub fn Blend.is_within_tolerance(self) -> Bool {
   @spreads.all(spread => spread.is_within_tolerance(@weight))
 }
 
+pub fn Blend.is_within_tolerance_with(self, bale: Bale) -> Bool {
+  for test, spread in @spreads {
+    if not spread.including(bale, test).is_within_tolerance(@weight + bale.weight.units) {
+      return false
+    }
+  }
+
+  true
+}
+
 // Two results that are more than twice the tolerance apart can't both be near any average. So if
 // this is false, it stays false whatever else is added.
 pub fn Blend.can_reach(self, bale: Bale) -> Bool {

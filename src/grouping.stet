@@ -20,16 +20,22 @@ fn Search.add_lot(edit self, members: [Size]) {
   @drafts.push(@draft(members))
 }
 
+// The other bales that aren't too far from `seed` to share a lot with it. `blend` is the seed's.
+fn Search.neighbors(self, seed: Size, blend: Blend) -> List<Size> {
+  var found = List<Size>()
+  for at, bale in @bales {
+    if at != seed and blend.can_reach(bale) { found.push(at) }
+  }
+
+  found
+}
+
 // Grows a group from `seed`, each time by the free bale that keeps it tightest, and returns the
 // largest lot along the way. It carries on through a group that's out of tolerance, since a later
 // bale may pull the average back.
 fn Search.largest_lot_from(self, seed: Size) -> List<Size>? {
   var members: List<Size> = [seed], blend = Blend.new(@bales[seed], @limits), lot_size = 1
-  var candidates = List<Size>()
-  for at, bale in @bales {
-    if at != seed and @lot_of[at] is none and blend.can_reach(bale) { candidates.push(at) }
-  }
-
+  var candidates = @neighbors(seed, blend).filter(at => @lot_of[at] is none)
   while members.size < @limits.max_bales {
     best = candidates.find_min_by(at => blend.strain_with(@bales[at])) else break
     chosen = candidates.remove(best)
@@ -50,11 +56,77 @@ fn Search.make_lots(edit self) {
   }
 }
 
+// Adds a free bale to the lot that it suits best. Returns false if no lot can take it.
+fn Search.join_lot(edit self, at: Size) -> Bool {
+  bale = @bales[at]
+  var open = List<Size>()
+  for index, draft in @drafts {
+    has_room = draft.members.size < @limits.max_bales
+    if has_room and draft.blend.is_within_tolerance_with(bale) { open.push(index) }
+  }
+
+  best = open.min_by(index => @drafts[index].blend.strain_with(bale)) else return false
+  @drafts[best].members.push(at)
+  @drafts[best].blend.add(bale)
+  @lot_of[at] = best
+  true
+}
+
+// Whether a bale is free, or its lot would still be one after losing both it and `taken`.
+fn Search.can_spare(self, at: Size, taken: [Size]) -> Bool {
+  index = @lot_of[at] else return true
+  rest = @drafts[index].members.filter(member => member != at and not taken.has(member))
+  rest.size >= @limits.min_bales and @draft(rest).blend.is_within_tolerance()
+}
+
+// Grows a group as `largest_lot_from` does, but also from bales that other lots can spare, and
+// stops as soon as it's a lot.
+fn Search.borrowed_lot_from(self, seed: Size) -> List<Size>? {
+  var members: List<Size> = [seed], blend = Blend.new(@bales[seed], @limits)
+  var candidates = @neighbors(seed, blend)
+  while members.size < @limits.min_bales or not blend.is_within_tolerance() {
+    if members.size == @limits.max_bales { return none }
+    candidates.sort_by(at => blend.strain_with(@bales[at]))
+    best = try candidates.find_where(at => @can_spare(at, members))
+    chosen = candidates.remove(best)
+    members.push(chosen)
+    blend.add(@bales[chosen])
+    candidates.retain(at => blend.can_reach(@bales[at]))
+  }
+
+  members
+}
+
+// Makes a new lot around a free bale. Returns false if it finds none.
+fn Search.borrow_lot(edit self, seed: Size) -> Bool {
+  members = @borrowed_lot_from(seed) else return false
+  for index in Set.of(members.filter_map(member => @lot_of[member])) {
+    @drafts[index] = @draft(@drafts[index].members.filter(member => not members.has(member)))
+  }
+
+  @add_lot(members)
+  true
+}
+
+// Placing one bale can make room for another, so this goes on until a whole round places none. No
+// bale is ever freed, so it ends.
+fn Search.place_leftovers(edit self) {
+  loop {
+    var has_placed = false
+    for at in 0..@bales.size {
+      if @lot_of[at] is none and (@join_lot(at) or @borrow_lot(at)) { has_placed = true }
+    }
+
+    if not has_placed { return }
+  }
+}
+
 // Returns the members of each lot, as positions in `bales`.
 fn lots_in_pool(take bales: List<Bale>, limits: Limits) -> List<List<Size>> {
   lot_of = List<Size?>.filled(bales.size, none)
   var search = Search { bales, limits, lot_of }
   search.make_lots()
+  search.place_leftovers()
   search.drafts.map(draft => draft.members)
 }
 

@@ -1,5 +1,8 @@
+import random
 import ./catalog { Catalog }
+import ./lots { Lot }
 import ./samples { Sample, SampleLimits, bale, bales_from, micron_limits }
+import ./wool { Amount }
 
 fn catalog_of(bales: [Bale], limits: Limits) -> Catalog {
   Catalog.of(bales, plan_lots(bales, limits), limits)
@@ -39,6 +42,80 @@ test "a bale that would drag the average away from another is kept out" {
 
 test "a lot is found even if every smaller one is out of tolerance" {
   expect grouped([bale(18), bale(18), bale(20), bale(20)], 4, 4) == "18 18 20 20 /"
+}
+
+test "a full lot gives up bales so that a leftover gets a lot" {
+  bales = [bale(18), bale(18.1), bale(18.2), bale(18.3), bale(18.4), bale(18.5)]
+  expect grouped(bales, 3, 5) == "18 18.1 18.2 | 18.3 18.4 18.5 /"
+}
+
+test "a lot keeps a bale that its average depends on" {
+  // Without 19.5, the first lot's average would be too far from 19.4.
+  bales = [bale(18, weight: 300), bale(19.4), bale(19.5), bale(21.5)]
+  expect grouped(bales, 2, 3) == "18 19.4 19.5 / 21.5"
+}
+
+test "alike bales are left over only when no split of them fits the limits" {
+  count = each(0..=20)
+  min_bales = each(1..=6)
+  max_bales = min_bales + each(0..=2)
+  catalog = catalog_of(List.filled(count, bale(18)), micron_limits(min_bales, max_bales))
+  expect catalog.leftovers.size == max(0, count - count / min_bales * max_bales)
+}
+
+test "no leftover could have joined a lot in its pool" (
+  samples: List<Sample>,
+  sample_limits: SampleLimits,
+) {
+  limits = sample_limits.limits()
+  catalog = catalog_of(bales_from(samples), limits)
+  for leftover in catalog.leftovers {
+    for lot in catalog.lots.filter(lot => lot.bales[0].pool() == leftover.pool()) {
+      expect Lot.of(lot.bales + [leftover], limits) is none
+    }
+  }
+}
+
+// The most bales that any grouping could place, found by trying every subset.
+fn most_placeable(bales: [Bale], limits: Limits) -> Int {
+  subsets = 1 << bales.size
+  var can_fill = List.filled(subsets, false), most = 0
+  can_fill[0] = true
+  for subset in 1..subsets {
+    var members = List<Bale>()
+    for at, member in bales {
+      if (subset & (1 << at)) != 0 { members.push(member) }
+    }
+
+    if Lot.of(members, limits) is not none {
+      for others in 0..subsets {
+        if can_fill[others] and (others & subset) == 0 { can_fill[others | subset] = true }
+      }
+    }
+
+    if can_fill[subset] { most = max(most, members.size) }
+  }
+
+  most
+}
+
+test "the search places nearly as many bales as the best possible grouping" {
+  var rng = random.new(1), placed = 0, possible = 0
+  for _ in 0..200 {
+    clip = List.filled_by(
+      10,
+      _ => bale(
+        Amount.units(18_000 + 100 * rng.below(40)),
+        weight: Amount.units(1000 * (120 + rng.below(85))),
+      ),
+    )
+    min_bales = 2 + rng.below(3)
+    limits = micron_limits(min_bales, min_bales + rng.below(4), tolerance: 0.6)
+    placed += clip.size - catalog_of(clip, limits).leftovers.size
+    possible += most_placeable(clip, limits)
+  }
+
+  expect possible * 98 <= placed * 100 and placed <= possible
 }
 
 // `Catalog.of` panics at a lot that breaks the limits.
