@@ -1,6 +1,6 @@
 // The search for lots. It aims for few leftovers, but doesn't try every possible grouping.
 import ./blend { Blend }
-import ./catalog { Plan }
+import ./catalog { Catalog, Plan }
 import ./wool { Bale, Limits }
 
 // The search of one pool. A bale is known by its position in `bales`.
@@ -137,7 +137,7 @@ fn search_order(bale: Bale, limits: Limits) -> (Text, Bool, List<Int>, Int, Text
   (bale.brand, bale.pool().is_declared, readings, bale.weight.units, bale.id)
 }
 
-pub fn plan_lots(bales: [Bale], limits: Limits) -> Plan {
+fn plan_lots(bales: [Bale], limits: Limits) -> Plan {
   var tested = List<Size>()
   for at, bale in bales {
     if bale.is_fully_tested(limits) { tested.push(at) }
@@ -154,4 +154,11 @@ pub fn plan_lots(bales: [Bale], limits: Limits) -> Plan {
   }
 
   plan
+}
+
+pub fn build_catalog(bales: [Bale], limits: Limits) -> Catalog {
+  claim every lot in result.lots { lot.meets(limits) }
+  claim every bale: Bale { result.times_listed(bale) == bales.count_of(bale) }
+
+  Catalog.of(bales, plan_lots(bales, limits), limits)
 }

@@ -1,16 +1,11 @@
 import random
-import ./catalog { Catalog }
 import ./lots { Lot }
 import ./samples { Sample, SampleLimits, bale, bales_from, micron_limits }
 import ./wool { Amount }
 
-fn catalog_of(bales: [Bale], limits: Limits) -> Catalog {
-  Catalog.of(bales, plan_lots(bales, limits), limits)
-}
-
 // Shows each lot's microns, and then the leftovers', as in "18 18.5 | 21 21 / 30".
 fn grouped(bales: [Bale], min_bales: Int, max_bales: Int) -> Text {
-  catalog = catalog_of(bales, micron_limits(min_bales, max_bales))
+  catalog = build_catalog(bales, micron_limits(min_bales, max_bales))
   "{catalog.lots.map(lot => microns(lot.bales)).join(" | ")} / {microns(catalog.leftovers)}".trim()
 }
 
@@ -59,7 +54,7 @@ test "alike bales are left over only when no split of them fits the limits" {
   count = each(0..=20)
   min_bales = each(1..=6)
   max_bales = min_bales + each(0..=2)
-  catalog = catalog_of(List.filled(count, bale(18)), micron_limits(min_bales, max_bales))
+  catalog = build_catalog(List.filled(count, bale(18)), micron_limits(min_bales, max_bales))
   expect catalog.leftovers.size == max(0, count - count / min_bales * max_bales)
 }
 
@@ -68,7 +63,7 @@ test "no leftover could have joined a lot in its pool" (
   sample_limits: SampleLimits,
 ) {
   limits = sample_limits.limits()
-  catalog = catalog_of(bales_from(samples), limits)
+  catalog = build_catalog(bales_from(samples), limits)
   for leftover in catalog.leftovers {
     for lot in catalog.lots.filter(lot => lot.bales[0].pool() == leftover.pool()) {
       expect Lot.of(lot.bales + [leftover], limits) is none
@@ -111,7 +106,7 @@ test "the search places nearly as many bales as the best possible grouping" {
     )
     min_bales = 2 + rng.below(3)
     limits = micron_limits(min_bales, min_bales + rng.below(4), tolerance: 0.6)
-    placed += clip.size - catalog_of(clip, limits).leftovers.size
+    placed += clip.size - build_catalog(clip, limits).leftovers.size
     possible += most_placeable(clip, limits)
   }
 
@@ -123,7 +118,7 @@ test "every plan is valid, and keeps clean bales out of declared lots" (
   samples: List<Sample>,
   sample_limits: SampleLimits,
 ) {
-  for lot in catalog_of(bales_from(samples), sample_limits.limits()).lots {
+  for lot in build_catalog(bales_from(samples), sample_limits.limits()).lots {
     expect lot.declarations.is_empty() or lot.bales.all(bale => not bale.declarations.is_empty())
   }
 }

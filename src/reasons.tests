@@ -1,0 +1,91 @@
+import ./grouping { build_catalog }
+import ./samples { Sample, SampleLimits, bale, bales_from, micron_limits }
+import ./wool { LabTest }
+
+fn reasons_for(bales: [Bale], limits: Limits) -> List<Reason> {
+  explain(build_catalog(bales, limits), limits)
+}
+
+test "only tested bales of the same brand and kind are counted" {
+  bales = [bale(18), bale(none), bale(18, brand: "B"), bale(18, declared: "twine")]
+  expect reasons_for(bales, micron_limits(2, 4))
+    == [:too_few_bales(1), :untested([0]), :too_few_bales(1), :too_few_bales(1)]
+}
+
+test "a bale far from the rest names the test" {
+  expect reasons_for([bale(18), bale(18), bale(20.001)], micron_limits(2, 4))
+    == [:too_few_near(0, 1)]
+}
+
+test "a bale may be near some on each test, and near none on all of them" {
+  var limits = micron_limits(2, 4)
+  limits.tests.push(LabTest { name: "strength", tolerance: 1 })
+  bales = [
+    Bale { ..bale(0), results: [18, 30] },
+    Bale { ..bale(0), results: [18, 40] },
+    Bale { ..bale(0), results: [25, 30] },
+  ]
+  expect reasons_for(bales, limits)
+    == [:too_few_near_on_all_tests(1), :too_few_near(1, 1), :too_few_near(0, 1)]
+}
+
+test "the nearest lot may be full" {
+  bales = [bale(10), bale(10), bale(18), bale(18), bale(18)]
+  expect reasons_for(bales, micron_limits(2, 2, tolerance: each(0, 1))) == [:nearest_lot_is_full(1)]
+}
+
+test "the reason names the bale that would be out of tolerance" {
+  pair = [bale(18, id: "1"), bale(18, id: "2")]
+  expect reasons_for(pair + [bale(19.9, id: "light")], micron_limits(2, 4))
+    == [:upsets_nearest_lot(0, 0, "light")]
+  expect reasons_for(pair + [bale(19.9, weight: 300, id: "heavy")], micron_limits(2, 4))
+    == [:upsets_nearest_lot(0, 0, "1")]
+}
+
+test "near bales may have no average that suits them all" {
+  expect reasons_for([bale(18), bale(20, weight: 101)], micron_limits(2, 4))
+    == [:no_lot_found, :no_lot_found]
+}
+
+// Whether `group` is a lot, or can become one with some of `others`. This tries every subset.
+fn can_complete(group: [Bale], others: [Bale], limits: Limits) -> Bool {
+  if Lot.of(group, limits) is not none { return true }
+  if group.size >= limits.max_bales { return false }
+  for at, other in others {
+    if can_complete(group + [other], others[at + 1..], limits) { return true }
+  }
+
+  false
+}
+
+test "every reason is true" (samples: List<Sample>, sample_limits: SampleLimits) {
+  bales = bales_from(samples.first_items(12))
+  limits = sample_limits.limits()
+  catalog = build_catalog(bales, limits)
+  for at, reason in explain(catalog, limits) {
+    leftover = catalog.leftovers[at]
+    others = bales.filter(other => other != leftover and other.pool() == leftover.pool())
+    match reason {
+      :untested(tests) => expect tests == [1] and leftover.results[1] is none
+      :too_few_bales(count) | :too_few_near(_, count) | :too_few_near_on_all_tests(count) => {
+        expect count < limits.min_bales and not can_complete([leftover], others, limits)
+      }
+      :nearest_lot_is_full(index) => {
+        joined = catalog.lots[index].bales + [leftover]
+        expect joined.size == limits.max_bales + 1
+        expect Lot.of(joined, Limits { ..limits, max_bales: joined.size }) is not none
+      }
+      :upsets_nearest_lot(index, test, outlier_id) => {
+        joined = catalog.lots[index].bales + [leftover]
+        outlier = joined.first_where(member => member.id == outlier_id) else panic("no such bale")
+        pull = joined.sum(member => {
+          member.weight.units * (member.reading(test).units - outlier.reading(test).units)
+        })
+
+        expect pull.abs()
+          > joined.sum(member => member.weight.units) * limits.tests[test].tolerance.units
+      }
+      :no_lot_found => expect catalog.lots.all(lot => lot.bales[0].pool() != leftover.pool())
+    }
+  }
+}
