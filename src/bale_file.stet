@@ -1,0 +1,133 @@
+// Reads the clerk's CSV file of bales. It refuses anything that could hide a bale, a declaration or
+// a lab result, and doesn't guess.
+import csv
+import unicode
+import ./wool { Amount, Bale, LabTest, Reading, Weight }
+
+// The columns that every file has. They can't be tests, and can't be ignored.
+pub const fixed_columns: List<Text> = ["bale", "brand", "weight", "declarations"]
+
+pub data InvalidFile { line: Int, problem: Problem }
+
+pub type Problem =
+  | not_csv(csv.ErrorKind)
+  | missing_column(name: Text)
+  | unknown_column(name: Text)
+  | cell_without_heading
+  | line_break_in_cell
+  | blank(column: Text)
+  | bad_weight(cell: Text)
+  | bad_result(test: Text, cell: Text)
+  | repeated_bale(brand: Text, id: Text, first_line: Int)
+
+pub fn Problem.message(self) -> Text {
+  match self {
+    :not_csv(kind) => "{kind.message()}"
+    :missing_column(name) => "there's no column called \"{name}\""
+    :unknown_column(name) => "the column \"{name}\" needs either a --tolerance or an --ignore"
+    :cell_without_heading => "there's a value in a column that has no heading"
+    :line_break_in_cell => "a cell runs over several lines. Is a closing quote missing?"
+    :blank(column) => "the {column} is blank"
+    :bad_weight(cell) =>
+      "the weight \"{cell}\" must be above 0 and at most 1000000, with up to 3 decimals"
+    :bad_result(test, cell) =>
+      "the {test} \"{cell}\" must be a number from -1000000 to 1000000, with up to 3 decimals"
+    :repeated_bale(brand, id, first_line) => "{brand} bale {id} is already on line {first_line}"
+  }
+}
+
+// Headings are matched without regard to case, or to spaces around them.
+pub fn column_key(name: Str) -> Text { unicode.name_key(name) }
+
+fn check_headings(headings: [Text], tests: [LabTest], ignored: [Text]) {
+  needed = fixed_columns + tests.map(test => column_key(test.name))
+  for name in needed {
+    if not headings.has(name) { fail Problem.missing_column(name) }
+  }
+
+  for name in headings {
+    is_known = needed.has(name) or ignored.any(other => column_key(other) == name)
+    if not (is_known or name.is_empty()) { fail Problem.unknown_column(name) }
+  }
+}
+
+fn cell(reader: csv.Reader, column: Str) -> Str {
+  unicode.trim(reader.get(column) else panic("the headings were checked"))
+}
+
+fn required_cell(reader: csv.Reader, column: Str) -> Text {
+  text = cell(reader, column)
+  if text.is_empty() { fail Problem.blank(column) }
+  text
+}
+
+fn read_weight(text: Str) -> Weight? { Weight.of(try Amount.read(text)) }
+
+fn read_result(text: Str, test: Str) -> Reading? {
+  if text.is_empty() { return none }
+  amount = Amount.read(text) else fail Problem.bad_result(test, text)
+  reading = Reading.of(amount) else fail Problem.bad_result(test, text)
+  reading
+}
+
+fn read_declarations(text: Str) -> List<Text> {
+  var declarations = List<Text>()
+  for part in text.split(';') {
+    declared = unicode.trim(part)
+    if not declared.is_empty() { declarations.push_unique(declared) }
+  }
+
+  declarations
+}
+
+fn read_bale(reader: csv.Reader, tests: [LabTest]) -> Bale {
+  for at, text in reader.row {
+    // A stray quote would otherwise swallow the bales on the lines below it.
+    if text.has('\n') or text.has('\r') { fail Problem.line_break_in_cell }
+    if reader.names[at].is_empty() and not text.is_blank() { fail Problem.cell_without_heading }
+  }
+
+  weight = required_cell(reader, "weight")
+  Bale {
+    id: required_cell(reader, "bale"),
+    brand: required_cell(reader, "brand"),
+    weight: read_weight(weight) else fail Problem.bad_weight(weight),
+    results: tests.map(test => read_result(cell(reader, column_key(test.name)), test.name)),
+    declarations: read_declarations(cell(reader, "declarations")),
+  }
+}
+
+fn read_rows(edit reader: csv.Reader, tests: [LabTest], ignored: [Text]) -> List<Bale> {
+  reader.rename_columns(name => column_key(name))
+  check_headings(reader.names, tests, ignored)
+
+  // Each farm numbers its own bales, so an id only has to be unique within its brand.
+  var bales = List<Bale>(), first_lines = Map<(Text, Text), Int>()
+  while reader.next() {
+    if reader.row.all(text => text.is_blank()) { continue }
+    bale = read_bale(reader, tests)
+    if first_lines.get((bale.brand, bale.id)) is some(line) {
+      fail Problem.repeated_bale(bale.brand, bale.id, line)
+    }
+
+    first_lines[(bale.brand, bale.id)] = reader.line
+    bales.push(bale)
+  }
+
+  bales
+}
+
+// Each bale's results are in the order of `tests`. `ignored` names the columns to pass over.
+pub fn read_bales(text: Str, tests: [LabTest], ignored: [Text]) -> List<Bale> {
+  var reader = csv.named_reader(text, ',') catch e { fail csv_failure(e) }
+  read_rows(edit reader, tests, ignored) catch e {
+    fail match e {
+      csv.ParseError(error) => csv_failure(error)
+      Problem(problem) => InvalidFile { line: reader.line, problem }
+    }
+  }
+}
+
+fn csv_failure(error: csv.ParseError) -> InvalidFile {
+  InvalidFile { line: error.line, problem: :not_csv(error.kind) }
+}

@@ -1,0 +1,91 @@
+import ./samples { Sample, bale, bales_from, micron_limits }
+
+const header = "bale,brand,weight,micron,declarations\n"
+
+fn read_text(text: Str) -> List<Bale> { read_bales(text, micron_limits(1, 1).tests, ["Shed"]) }
+
+fn refusal(text: Str) -> Text {
+  _ = read_text(text) catch e { return "{e.line}: {e.problem.message()}" }
+  "accepted"
+}
+
+test "a spreadsheet's export is read, whatever the order and case of its columns" {
+  text = "\u{feff}Brand, MICRON ,shed,Declarations,Bale,Weight,\r\n"
+    + "A , 18.5,north,\"dark fibers; twine, blue;;dark fibers\",7,190.5,\r\n"
+    + ",,,,,,\r\n\r\n"
+    + "B,,south, ,7,100,\r\n"
+  expect read_text(text) == [
+    bale(18.5, weight: 190.5, declared: "dark fibers;twine, blue", id: "7"),
+    bale(none, brand: "B", id: "7"),
+  ]
+  expect read_text(header).is_empty()
+}
+
+test "every column has to be accounted for" {
+  expect refusal("") == `1: there's no column called "bale"`
+  expect refusal("bale,brand,weight,micron,faults\n")
+    == `1: there's no column called "declarations"`
+  expect refusal("bale,brand,weight,declarations\n") == `1: there's no column called "micron"`
+  expect refusal("yield,{header}")
+    == `1: the column "yield" needs either a --tolerance or an --ignore`
+  expect refusal(",{header}twine,1,A,100,18,\n")
+    == "2: there's a value in a column that has no heading"
+  expect read_text("Declarations,{header}") fails InvalidFile {
+    line: 1,
+    problem: :not_csv(:duplicate_column),
+  }
+}
+
+test "a bale needs an id and a brand, and can't be entered twice" {
+  expect refusal("{header} ,A,100,18,\n") == "2: the bale is blank"
+  expect refusal("{header}1,,100,18,\n") == "2: the brand is blank"
+  expect refusal("{header}1,A,100,18,\n\n1, A,120,19,\n") == "4: A bale 1 is already on line 2"
+}
+
+test "a bad weight is refused" {
+  weight = each("0", "-5", "1000000.001", "100.0005", "190kg", "99999999999999999999")
+  expect read_text("{header}1,A,{weight},18,\n") fails InvalidFile {
+    line: 2,
+    problem: :bad_weight(_),
+  }
+}
+
+test "a bad result is refused, and never rounded" {
+  micron = each("18.0005", "1000000.001", "-1000000.001", "NaN", "n/a", "-", "\"18,5\"")
+  expect read_text("{header}1,A,100,{micron},\n") fails InvalidFile {
+    line: 2,
+    problem: :bad_result(_, _),
+  }
+}
+
+test "a stray quote or comma can't swallow a bale or a declaration" {
+  expect read_text("{header}1,A,100,18,\"twine\n2,A,100,18,wire 6\"\n") fails InvalidFile {
+    line: 2,
+    problem: :line_break_in_cell,
+  }
+
+  expect read_text("{header}1,A,100,18,twine,dark fibers\n") fails InvalidFile {
+    line: 2,
+    problem: :not_csv(:wrong_cell_count),
+  }
+}
+
+test "bales that are written out read back the same" (samples: List<Sample>) {
+  bales = bales_from(samples)
+  var text = "strength,{header}"
+  for each_bale in bales {
+    results = each_bale.results.map(reading => reading?.text() else "")
+    text.add("{results[1]},{each_bale.id},{each_bale.brand},{each_bale.weight},{results[0]},")
+    text.add("{each_bale.declarations.join(";")}\n")
+  }
+
+  tests = [LabTest { name: "micron", tolerance: 1 }, LabTest { name: "strength", tolerance: 1 }]
+  expect read_bales(text, tests, []) == bales
+}
+
+test "a damaged file is read or refused, and never crashes" (position: u16, new_byte: u8?) {
+  var input = copy "{header}1,A,190.5,18,\"twine; wire\"\n2,A,100,,\n".bytes
+  index = Int(position) % input.size
+  if new_byte is some(byte) { input[index] = byte } else { input.truncate(index) }
+  _ = refusal(input.utf8_lossy())
+}
