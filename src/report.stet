@@ -1,0 +1,124 @@
+// Writes the catalog as text for people to read.
+import printf { replace_control_chars }
+import unicode
+import ./catalog { Catalog }
+import ./lots { Lot }
+import ./reasons { Reason }
+import ./wool { Amount, Bale, Limits }
+
+fn number(amount: Amount) -> Text { amount.text().without_trailing_zeros() }
+
+fn bale_count(count: Int) -> Text { count.with_noun("bale", "bales") }
+
+fn declaration_line(declared: Str) -> Text { "  DECLARED: {declared}" }
+
+// The length of a number's decimal point and the digits after it.
+fn fraction_size(text: Str) -> Int { text.size - text.bytes.find_or_end('.') }
+
+// Pads the numbers on the right, so that their decimal points line up in a right-aligned column.
+fn number_column(heading: Str, amounts: [Amount]) -> List<Text> {
+  texts = amounts.map(amount => number(amount))
+  widest = texts.map(text => fraction_size(text)).max() else panic("a lot has a bale")
+  ["{heading}"] + texts.map(text => text + " ".repeat(widest - fraction_size(text)))
+}
+
+// A row for each bale, and a last one with the lot's total weight and its averages.
+fn lot_table(lot: Lot, limits: Limits) -> List<Text> {
+  var columns: List<List<Text>> = [["bale"] + lot.bales.map(bale => bale.id) + ["whole lot"]]
+  columns.push(number_column("weight", lot.bales.map(bale => Amount(bale.weight)) + [lot.weight()]))
+  for test, lab_test in limits.tests {
+    readings = lot.bales.map(bale => Amount(bale.reading(test)))
+    columns.push(number_column(lab_test.name, readings + [lot.averages[test]]))
+  }
+
+  alignments = [unicode.Align.left] + List.filled(columns.size - 1, unicode.Align.right)
+  if not lot.declarations.is_empty() {
+    columns.push(["declarations"] + lot.bales.map(bale => bale.declarations.join("; ")) + [""])
+  }
+
+  rows = List.filled_by(lot.bales.size + 2, row => columns.map(column => column[row]))
+  unicode.format_table(rows, alignments).lines().map(line => "  {line.trim_end()}")
+}
+
+fn lot_lines(lot: Lot, index: Int, limits: Limits) -> List<Text> {
+  claim every bale in lot.bales {
+    every declared in bale.declarations { result.has(declaration_line(declared)) }
+  }
+
+  var lines: List<Text> = ["Lot {index + 1}: {lot.brand}, {bale_count(lot.bales.size)}"]
+  for declared in lot.declarations { lines.push(declaration_line(declared)) }
+  lines + lot_table(lot, limits)
+}
+
+fn reason_text(reason: Reason, bale: Bale, limits: Limits) -> Text {
+  kind = if bale.pool().is_declared { "declared" } else { "undeclared" }
+  needs = "A lot needs {bale_count(limits.min_bales)}"
+  match reason {
+    :untested(tests) =>
+      "It has no result for {tests.map(test => limits.tests[test].name).join(", ")}."
+    :too_few_bales(count) => "{needs}, and its brand has only {count} {kind} and fully tested."
+    :too_few_near(test, count) => {
+      "Its {limits.tests[test].name} of {number(bale.reading(test))} is too far from its brand's "
+        + "other {kind} bales. {needs}, and {near_count(count)} near enough to join it."
+    }
+    :too_few_near_on_all_tests(count) => {
+      "Its results, taken together, are too far from its brand's other {kind} bales. "
+        + "{needs}, and {near_count(count)} near enough to join it."
+    }
+    :nearest_lot_is_full(lot) =>
+      "It suits lot {lot + 1}, but that's full, and no new lot was found for it."
+    :upsets_nearest_lot(lot, test, outlier_id) => {
+      lab_test = limits.tests[test]
+      outlier = if outlier_id == bale.id { "it" } else { "bale {outlier_id}" }
+      "If it joined lot {lot + 1}, the nearest, {outlier} would be more than "
+        + "{number(lab_test.tolerance)} from the average {lab_test.name}. No new lot was found for it."
+    }
+    :no_lot_found => {
+      "{needs}, and no such group of its brand's {kind} bales was found with every bale within "
+        + "tolerance of the average."
+    }
+  }
+}
+
+// `count` includes the leftover itself.
+fn near_count(count: Int) -> Text {
+  match count {
+    1 => "none is"
+    2 => "only 1 is"
+    else => "only {count - 1} are"
+  }
+}
+
+fn leftover_lines(bale: Bale, reason: Reason, limits: Limits) -> List<Text> {
+  claim every declared in bale.declarations { result.has(declaration_line(declared)) }
+
+  var lines: List<Text> = ["Leftover: {bale.brand} bale {bale.id}, weight {number(bale.weight)}"]
+  for declared in bale.declarations { lines.push(declaration_line(declared)) }
+  lines.push("  {reason_text(reason, bale, limits)}")
+  lines
+}
+
+fn summary_lines(catalog: Catalog, limits: Limits) -> List<Text> {
+  in_lots = catalog.lots.sum(lot => lot.bales.size)
+  tolerances = limits.tests.map(test => "{test.name} {number(test.tolerance)}")
+  [
+    "{bale_count(in_lots + catalog.leftovers.size)}: {in_lots} in "
+      + "{catalog.lots.size.with_noun("lot", "lots")}, {catalog.leftovers.size} left over",
+    "Bales per lot: {limits.min_bales} to {limits.max_bales}. Tolerances: {tolerances.join(", ")}.",
+  ]
+}
+
+// The file's text came from growers, so it mustn't be able to move the cursor and hide a line.
+fn paragraph(lines: [Text]) -> Text {
+  lines.map(line => "{replace_control_chars(line)}\n").join("")
+}
+
+pub fn catalog_text(catalog: Catalog, limits: Limits) -> Text {
+  var paragraphs: List<Text> = [paragraph(summary_lines(catalog, limits))]
+  for index, lot in catalog.lots { paragraphs.push(paragraph(lot_lines(lot, index, limits))) }
+  for at, reason in reasons.explain(catalog, limits) {
+    paragraphs.push(paragraph(leftover_lines(catalog.leftovers[at], reason, limits)))
+  }
+
+  paragraphs.join("\n")
+}

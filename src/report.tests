@@ -1,0 +1,84 @@
+import ./grouping { build_catalog }
+import ./samples { Sample, SampleLimits, bale, bales_from, micron_limits }
+
+fn text_for(bales: [Bale], limits: Limits) -> Text {
+  catalog_text(build_catalog(bales, limits), limits)
+}
+
+test "a catalog shows lots, declarations and leftovers" {
+  bales = [
+    bale(18, weight: 200, id: "1"),
+    bale(18.5, weight: 99.5, id: "2"),
+    bale(9, declared: "dark fibers", id: "3"),
+    bale(10, declared: "twine;dark fibers", id: "4"),
+    bale(none, declared: "wire", id: "5"),
+  ]
+  expect text_for(bales, micron_limits(2, 4)) == """
+    5 bales: 4 in 2 lots, 1 left over
+    Bales per lot: 2 to 4. Tolerances: micron 1.
+
+    Lot 1: A, 2 bales
+      bale       weight  micron
+      1           200    18
+      2            99.5  18.5
+      whole lot   299.5  18.166
+
+    Lot 2: A, 2 bales
+      DECLARED: dark fibers
+      DECLARED: twine
+      bale       weight  micron  declarations
+      3             100     9    dark fibers
+      4             100    10    twine; dark fibers
+      whole lot     200     9.5
+
+    Leftover: A bale 5, weight 100
+      DECLARED: wire
+      It has no result for micron.
+
+    """
+}
+
+fn worded(reason: Reason) -> Text { reason_text(reason, bale(22, id: "7"), micron_limits(4, 6)) }
+
+test "each reason is put in words" {
+  expect worded(:too_few_bales(3))
+    == "A lot needs 4 bales, and its brand has only 3 undeclared and fully tested."
+  expect worded(:too_few_near(0, 1))
+    == "Its micron of 22 is too far from its brand's other undeclared bales. "
+      + "A lot needs 4 bales, and none is near enough to join it."
+  expect worded(:too_few_near_on_all_tests(3))
+    == "Its results, taken together, are too far from its brand's other undeclared bales. "
+      + "A lot needs 4 bales, and only 2 are near enough to join it."
+  expect worded(:nearest_lot_is_full(0))
+    == "It suits lot 1, but that's full, and no new lot was found for it."
+  expect worded(:upsets_nearest_lot(1, 0, "7"))
+    == "If it joined lot 2, the nearest, it would be more than 1 from the average micron. "
+      + "No new lot was found for it."
+  expect worded(:upsets_nearest_lot(1, 0, "3")).contains("bale 3 would be more than 1 from")
+  expect worded(:no_lot_found).starts_with("A lot needs 4 bales, and no such group")
+}
+
+test "a terminal escape can't hide a declaration" {
+  text = text_for(
+    [bale(18, brand: "A\u{1b}[8m", declared: "twine\u{1b}[2K")],
+    micron_limits(each(1, 2), 2),
+  )
+  expect text.contains("DECLARED: twine") and not text.contains("\u{1b}")
+}
+
+test "each bale is printed once, under its brand and its declarations" (
+  samples: List<Sample>,
+  sample_limits: SampleLimits,
+) {
+  bales = bales_from(samples)
+  paragraphs = text_for(bales, sample_limits.limits()).split_text("\n\n").map(text => "{text}\n")
+  for listed in bales {
+    [home] = paragraphs.filter(text => {
+      text.contains("\n  {listed.id} ")
+        or text.starts_with("Leftover: {listed.brand} bale {listed.id},")
+    }) else panic("bale {listed.id} should be printed once")
+
+    expect home.lines()[0].contains(": {listed.brand}")
+    expect listed.declarations.all(declared => home.contains("DECLARED: {declared}\n"))
+  }
+}
