@@ -37,6 +37,7 @@ fn Search.largest_lot_from(self, seed: Size) -> List<Size>? {
   var members: List<Size> = [seed], blend = Blend.new(@bales[seed], @limits), lot_size = 1
   var candidates = @neighbors(seed, blend).filter(at => @lot_of[at] is none)
   while members.size < @limits.max_bales {
+    if members.size + candidates.size < @limits.min_bales { return none }
     best = candidates.find_min_by(at => blend.strain_with(@bales[at])) else break
     chosen = candidates.remove(best)
     members.push(chosen)
@@ -79,13 +80,29 @@ fn Search.can_spare(self, at: Size, taken: [Size]) -> Bool {
   rest.size >= @limits.min_bales and @draft(rest).blend.is_within_tolerance()
 }
 
+// The most of these bales that could be taken without leaving any lot too small.
+fn Search.most_available(self, candidates: [Size]) -> Int {
+  var available = 0
+  for lot, members in candidates.group_by(at => @lot_of[at]) {
+    available += match lot {
+      some(index) => min(members.size, @drafts[index].members.size - @limits.min_bales)
+      none => members.size
+    }
+  }
+
+  available
+}
+
 // Grows a group as `largest_lot_from` does, but also from bales that other lots can spare, and
 // stops as soon as it's a lot.
 fn Search.borrowed_lot_from(self, seed: Size) -> List<Size>? {
   var members: List<Size> = [seed], blend = Blend.new(@bales[seed], @limits)
   var candidates = @neighbors(seed, blend)
+  if 1 + @most_available(candidates) < @limits.min_bales { return none }
+
   while members.size < @limits.min_bales or not blend.is_within_tolerance() {
     if members.size == @limits.max_bales { return none }
+    if members.size + candidates.size < @limits.min_bales { return none }
     candidates.sort_by(at => blend.strain_with(@bales[at]))
     best = try candidates.find_where(at => @can_spare(at, members))
     chosen = candidates.remove(best)

@@ -58,6 +58,12 @@ test "alike bales are left over only when no split of them fits the limits" {
   expect catalog.leftovers.size == max(0, count - count / min_bales * max_bales)
 }
 
+test "a minimum that's out of reach is given up on quickly" {
+  bales = List.filled(1000, bale(18))
+  expect build_catalog(bales, micron_limits(1001, 1001)).leftovers.size == 1000
+  expect build_catalog(bales, micron_limits(600, 700)).leftovers.size == 300
+}
+
 test "no leftover could have joined a lot in its pool" (
   samples: List<Sample>,
   sample_limits: SampleLimits,
