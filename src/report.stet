@@ -102,8 +102,8 @@ fn summary_lines(catalog: Catalog, limits: Limits) -> List<Text> {
   in_lots = catalog.lots.sum(lot => lot.bales.size)
   tolerances = limits.tests.map(test => "{test.name} {number(test.tolerance)}")
   [
-    "{bale_count(in_lots + catalog.leftovers.size)}: {in_lots} in "
-      + "{catalog.lots.size.with_noun("lot", "lots")}, {catalog.leftovers.size} left over",
+    "{bale_count(in_lots + catalog.leftovers.size)}: {in_lots.with_commas()} in "
+      + "{catalog.lots.size.with_noun("lot", "lots")}, {catalog.leftovers.size.with_commas()} left over",
     "Bales per lot: {limits.min_bales} to {limits.max_bales}. Tolerances: {tolerances.join(", ")}.",
   ]
 }

@@ -38,6 +38,12 @@ test "a catalog shows lots, declarations and leftovers" {
     """
 }
 
+test "large counts have commas" {
+  bales = List.filled(1000, bale(18)) + List.filled(1000, bale(none))
+  expect text_for(bales, micron_limits(1, 1)).lines()[0]
+    == "2,000 bales: 1,000 in 1,000 lots, 1,000 left over"
+}
+
 fn worded(reason: Reason) -> Text { reason_text(reason, bale(22, id: "7"), micron_limits(4, 6)) }
 
 test "each reason is put in words" {
