@@ -16,3 +16,17 @@
 5. A lot holds one brand only.
 6. No lot is smaller or larger than the clerk's limits.
 7. Every leftover comes with a reason, and the reason is true.
+
+## Other rules that a user would notice
+- Only a blank cell means that nothing was declared. `none` or `nil` is printed as a declaration.
+- Declared bales of one brand may share a lot even if they declare different things.
+- No leftover could simply be added to a lot of its brand and kind (declared or not).
+- A leftover's reason speaks of one lot at most: the one whose averages are nearest to its results.
+- Two bales count as "near enough" if they're no more than twice the tolerance apart.
+- Lots are numbered by brand, with clean lots before declared ones. The order of the file's rows
+  doesn't change them, but the order of the `-t` options may. Leftovers are in the file's order.
+- Headings are matched in any case, spaces around a cell are dropped, and blank rows are skipped.
+- The first mistake refuses the whole file: a missing or unexplained column, a blank id, brand or
+  weight, a bad number, a repeated bale, or a line break in a cell. No number is rounded on reading.
+- A weight is above 0. A result may be negative, and a tolerance may be 0. There's at least one test.
+- Control characters from the file are printed as U+FFFD.
