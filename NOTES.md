@@ -11,9 +11,9 @@
 ## Rules that must always hold
 1. Every bale in a lot is within tolerance of that lot's final average, on every test.
 2. The average that a buyer reads is the average by weight of the lot's bales.
-3. Whatever a grower declared on a bale appears on its lot.
+3. Whatever a grower declared on a bale appears on its lot, and nothing else is declared there.
 4. No bale is lost or sold twice: each is in exactly one lot, or among the leftovers.
-5. A lot holds one brand only.
+5. A lot holds one brand only, and a clean bale never shares one with a declared bale.
 6. No lot is smaller or larger than the clerk's limits.
 7. Every leftover comes with a reason, and the reason is true.
 

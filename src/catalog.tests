@@ -11,7 +11,7 @@ test "each bale goes where the plan puts it" {
 }
 
 test "a plan with a bad lot never becomes a catalog" {
-  bales = [bale(18), each(bale(25), bale(18, brand: "B"), bale(none))]
+  bales = [bale(18), each(bale(25), bale(18, brand: "B"), bale(18, declared: "twine"), bale(none))]
   plan = Plan { lot_count: 1, lot_of: [0, 0] }
   sim.allow_panics(1)
   expect tasks.isolated(() => Catalog.of(bales, plan, micron_limits(2, 4))) fails

@@ -11,6 +11,13 @@ pub type Lot {
   claim every bale in @bales {
     every declared in bale.declarations { @declarations.has(declared) }
   }
+  // It declares nothing else, and nothing twice.
+  claim every declared in @declarations {
+    any bale in @bales { bale.declarations.has(declared) }
+  }
+  claim @declarations.all_distinct(declared => declared)
+  // A clean bale is never sold under another's declaration.
+  claim every bale in @bales { bale.declarations.is_empty() == @declarations.is_empty() }
 
 // The specification works in thousandths, with exact arithmetic.
 pub spec fn result_of(bale: Bale, test: Int) -> Int {
@@ -32,9 +39,14 @@ pub spec fn all_within(bales: [Bale], test: Int, tolerance: Int) -> Bool {
   }
 }
 
+// Whether two bales have the same brand, and are both declared or both clean.
+pub spec fn share_pool(a: Bale, b: Bale) -> Bool {
+  a.brand == b.brand and (a.declarations.size == 0) == (b.declarations.size == 0)
+}
+
 pub spec fn is_valid_lot(bales: [Bale], limits: Limits) -> Bool {
   limits.min_bales <= bales.size <= limits.max_bales
-    and (every bale in bales { bale.brand == bales[0].brand })
+    and (every bale in bales { share_pool(bale, bales[0]) })
     and every test in 0..limits.tests.size {
       (every bale in bales { bale.has_result(test) })
         and all_within(bales, test, limits.tests[test].tolerance.units)
@@ -83,6 +95,12 @@ fn declarations_on(bales: [Bale]) -> List<Text> {
     every declared in bale.declarations { result.has(declared) }
   }
 
+  claim every declared in result {
+    any bale in bales { bale.declarations.has(declared) }
+  }
+
+  claim result.all_distinct(declared => declared)
+
   var declarations = List<Text>()
   for bale in bales {
     for declared in bale.declarations { declarations.push_unique(declared) }
@@ -114,8 +132,8 @@ pub fn Lot.of(bales: [Bale], limits: Limits) -> Lot? {
   claim if result is some(lot) { lot.bales == bales and lot.meets(limits) }
 
   if not (limits.min_bales <= bales.size <= limits.max_bales) { return none }
-  brand = bales[0].brand
-  if not bales.all(bale => bale.brand == brand and bale.is_fully_tested(limits)) { return none }
+  pool = bales[0].pool()
+  if not bales.all(bale => bale.pool() == pool and bale.is_fully_tested(limits)) { return none }
 
   var averages = List<Amount>()
   for test, lab_test in limits.tests {
@@ -123,7 +141,7 @@ pub fn Lot.of(bales: [Bale], limits: Limits) -> Lot? {
     averages.push(Average.of(bales, test).rounded())
   }
 
-  Lot { brand, bales, averages, declarations: declarations_on(bales) }
+  Lot { brand: pool.brand, bales, averages, declarations: declarations_on(bales) }
 }
 
 pub fn Lot.weight(self) -> Amount {

@@ -47,10 +47,15 @@ test "a lot has one brand, every result and a size within the limits" {
   expect is_lot(List.filled(size, bale(18))) == (2 <= size <= 4)
 }
 
+test "a clean bale and a declared one aren't a lot" {
+  expect not is_lot([bale(18), bale(18, declared: "twine")])
+  expect not is_lot([bale(18, declared: "twine"), bale(18, declared: "twine"), bale(18)])
+}
+
 test "a lot carries each declaration once" {
   lot = lot_of([
     bale(18, declared: "dark fibers"),
-    bale(18),
+    bale(18, declared: "twine"),
     bale(18, declared: "twine;dark fibers"),
   ])
   expect lot.declarations == ["dark fibers", "twine"]

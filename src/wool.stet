@@ -21,8 +21,8 @@ pub data LabTest { name: Text, tolerance: Tolerance }
 pub data Limits { min_bales: Int, max_bales: Int, tests: List<LabTest> }
   where 1 <= min_bales <= max_bales
 
-// The search puts bales together only if they're in the same pool. Declared bales have their own,
-// so that a clean bale is never sold under another's declaration.
+// Bales can share a lot only if they're in the same pool. Declared bales have their own, so that a
+// clean bale is never sold under another's declaration.
 pub data Pool { brand: Text, is_declared: Bool }
 
 pub fn Bale.pool(self) -> Pool {
