@@ -28,7 +28,7 @@ That prints:
       whole lot     369  18.704    35.981
 
     Leftover: GLENROY bale 4, weight 176
-      Its micron of 21.3 is too far from its brand's other undeclared bales. A lot needs 2 bales, and none is near enough to join it.
+      Its micron of 21.3 is too far from its brand's other undeclared and fully tested bales. A lot needs 2 bales, and none is near enough to join it.
 
     Leftover: KIA ORA bale 1, weight 195
       A lot needs 2 bales, and its brand has only 1 undeclared and fully tested.

@@ -23,7 +23,7 @@ const catalog_text = """
     whole lot     300    18.2        38
 
   Leftover: GLENROY bale 3, weight 150
-    Its Strength of 20 is too far from its brand's other undeclared bales. A lot needs 2 bales, and none is near enough to join it.
+    Its Strength of 20 is too far from its brand's other undeclared and fully tested bales. A lot needs 2 bales, and none is near enough to join it.
 
   Leftover: KIA ORA bale 4, weight 180
     DECLARED: dark fibers

@@ -59,11 +59,11 @@ fn reason_text(reason: Reason, bale: Bale, limits: Limits) -> Text {
     :too_few_bales(count) => "{needs}, and its brand has only {count} {kind} and fully tested."
     :too_few_near(test, count) => {
       "Its {limits.tests[test].name} of {number(bale.reading(test))} is too far from its brand's "
-        + "other {kind} bales. {needs}, and {near_count(count)} near enough to join it."
+        + "other {kind} and fully tested bales. {needs}, and {near_count(count)} near enough to join it."
     }
     :too_few_near_on_all_tests(count) => {
-      "Its results, taken together, are too far from its brand's other {kind} bales. "
-        + "{needs}, and {near_count(count)} near enough to join it."
+      "Its results, taken together, are too far from its brand's other {kind} and fully tested "
+        + "bales. {needs}, and {near_count(count)} near enough to join it."
     }
     :nearest_lot_is_full(lot) =>
       "It suits lot {lot + 1}, but that's full, and no new lot was found for it."

@@ -1,5 +1,6 @@
 import ./grouping { build_catalog }
 import ./samples { Sample, SampleLimits, bale, bales_from, micron_limits }
+import ./wool { LabTest }
 
 fn text_for(bales: [Bale], limits: Limits) -> Text {
   catalog_text(build_catalog(bales, limits), limits)
@@ -50,10 +51,10 @@ test "each reason is put in words" {
   expect worded(:too_few_bales(3))
     == "A lot needs 4 bales, and its brand has only 3 undeclared and fully tested."
   expect worded(:too_few_near(0, 1))
-    == "Its micron of 22 is too far from its brand's other undeclared bales. "
+    == "Its micron of 22 is too far from its brand's other undeclared and fully tested bales. "
       + "A lot needs 4 bales, and none is near enough to join it."
   expect worded(:too_few_near_on_all_tests(3))
-    == "Its results, taken together, are too far from its brand's other undeclared bales. "
+    == "Its results, taken together, are too far from its brand's other undeclared and fully tested bales. "
       + "A lot needs 4 bales, and only 2 are near enough to join it."
   expect worded(:nearest_lot_is_full(0))
     == "It suits lot 1, but that's full, and no new lot was found for it."
@@ -62,6 +63,19 @@ test "each reason is put in words" {
       + "No new lot was found for it."
   expect worded(:upsets_nearest_lot(1, 0, "3")).contains("bale 3 would be more than 1 from")
   expect worded(:no_lot_found).starts_with("A lot needs 4 bales, and no such group")
+}
+
+test "a result isn't called far from a bale that has the same one but lacks another" {
+  var limits = micron_limits(2, 4)
+  limits.tests.push(LabTest { name: "strength", tolerance: 4 })
+  bales = [
+    Bale { ..bale(0, id: "1"), results: [18, 40] },
+    Bale { ..bale(0, id: "2"), results: [18, none] },
+    Bale { ..bale(0, id: "3"), results: [25, 40] },
+  ]
+  expect text_for(bales, limits).contains(
+    "Its micron of 18 is too far from its brand's other undeclared and fully tested bales."
+  )
 }
 
 test "a terminal escape can't hide a declaration" {
