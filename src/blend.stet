@@ -1,9 +1,29 @@
 // Running totals for a group of bales, so that the search can try one more without rereading the
-// rest. They only guide the search. `Lot.of` judges each finished lot from its own bales.
+// rest. They're proved to judge tolerance just as `Lot.of` does from the bales themselves.
+import ./lots { all_within, all_within_limits, result_of, weight_of, weighted_sum_of }
 import ./wool { Bale, Limits }
 
 // One test's totals, in thousandths.
 data Spread { tolerance: Int, lowest: Int, highest: Int, weighted_sum: i128 }
+
+spec fn Spread.sums_up(self, bales: [Bale], test: Int) -> Bool {
+  @weighted_sum == weighted_sum_of(bales, test)
+    and (every bale in bales { @lowest <= result_of(bale, test) <= @highest })
+    and (any bale in bales { result_of(bale, test) == @lowest })
+    and any bale in bales { result_of(bale, test) == @highest }
+}
+
+spec fn Spread.is_within(self, weight: Int) -> Bool {
+  (@highest - @tolerance) * weight <= @weighted_sum <= (@lowest + @tolerance) * weight
+}
+
+// If the lowest and the highest results are within tolerance, so are those between.
+proof fn extremes_decide(spread: Spread, bales: [Bale], test: Int) {
+  require spread.sums_up(bales, test)
+  claim spread.is_within(weight_of(bales)) == all_within(bales, test, spread.tolerance)
+
+  prove weight_of(bales) >= 0
+}
 
 fn Spread.including(self, bale: Bale, test: Int) -> Spread {
   reading = bale.reading(test).units
@@ -21,12 +41,25 @@ fn Spread.deviation(self, weight: i128) -> i128 {
 }
 
 fn Spread.is_within_tolerance(self, weight: i128) -> Bool {
+  claim result == @is_within(weight)
+
   @deviation(weight) <= weight * @tolerance
 }
 
-pub type Blend { weight: i128, spreads: List<Spread> }
+pub type Blend {
+  weight: i128,
+  spreads: List<Spread>,
+  pub readonly bales: ProofOnly<List<Bale>>,
+  pub readonly limits: ProofOnly<Limits>,
+}
+  claim @weight == weight_of(@bales)
+  claim @spreads.size == @limits.tests.size and every test, spread in @spreads {
+    spread.tolerance == @limits.tests[test].tolerance.units and spread.sums_up(@bales, test)
+  }
 
 pub fn Blend.new(first: Bale, limits: Limits) -> Blend {
+  claim result.bales == [first] and result.limits == limits
+
   var spreads = List<Spread>()
   for test, lab_test in limits.tests {
     reading = first.reading(test).units
@@ -38,23 +71,43 @@ pub fn Blend.new(first: Bale, limits: Limits) -> Blend {
     })
   }
 
-  Blend { weight: first.weight.units, spreads }
+  Blend {
+    weight: first.weight.units,
+    spreads,
+    bales: proof_only([first]),
+    limits: proof_only(limits),
+  }
 }
 
 pub fn Blend.add(edit self, bale: Bale) {
+  claim @bales == old @bales + [bale] and @limits == old @limits
+
+  @bales = proof_only(@bales + [bale])
   @weight += bale.weight.units
   for test, edit spread in @spreads { spread = spread.including(bale, test) }
 }
 
 pub fn Blend.is_within_tolerance(self) -> Bool {
+  claim result == all_within_limits(@bales, @limits)
+
+  prove every test, spread in @spreads {
+    spread.is_within(@weight) == all_within(@bales, test, spread.tolerance)
+  } by {
+    extremes_decide(spread, @bales, test)
+  }
+
   @spreads.all(spread => spread.is_within_tolerance(@weight))
 }
 
 pub fn Blend.is_within_tolerance_with(self, bale: Bale) -> Bool {
+  claim result == all_within_limits(@bales + [bale], @limits)
+
   for test, spread in @spreads {
-    if not spread.including(bale, test).is_within_tolerance(@weight + bale.weight.units) {
-      return false
-    }
+    invariant every done in 0..test { all_within(@bales + [bale], done, @spreads[done].tolerance) }
+
+    wider = spread.including(bale, test)
+    proof extremes_decide(wider, @bales + [bale], test)
+    if not wider.is_within_tolerance(@weight + bale.weight.units) { return false }
   }
 
   true

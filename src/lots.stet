@@ -39,18 +39,25 @@ pub spec fn all_within(bales: [Bale], test: Int, tolerance: Int) -> Bool {
   }
 }
 
+pub spec fn all_within_limits(bales: [Bale], limits: Limits) -> Bool {
+  every test in 0..limits.tests.size { all_within(bales, test, limits.tests[test].tolerance.units) }
+}
+
 // Whether two bales have the same brand, and are both declared or both clean.
 pub spec fn share_pool(a: Bale, b: Bale) -> Bool {
   a.brand == b.brand and (a.declarations.size == 0) == (b.declarations.size == 0)
 }
 
+pub spec fn has_every_result(bale: Bale, limits: Limits) -> Bool {
+  every test in 0..limits.tests.size { bale.has_result(test) }
+}
+
 pub spec fn is_valid_lot(bales: [Bale], limits: Limits) -> Bool {
   limits.min_bales <= bales.size <= limits.max_bales
-    and (every bale in bales { share_pool(bale, bales[0]) })
-    and every test in 0..limits.tests.size {
-      (every bale in bales { bale.has_result(test) })
-        and all_within(bales, test, limits.tests[test].tolerance.units)
-    }
+    and (every bale in bales {
+      share_pool(bale, bales[0]) and has_every_result(bale, limits)
+    })
+    and all_within_limits(bales, limits)
 }
 
 // An exact average by weight, in thousandths, kept as a fraction.
