@@ -1,6 +1,9 @@
 // The search for lots. It aims for few leftovers, but doesn't try every possible grouping.
+part proofs/grouping
+
 import ./blend { Blend }
 import ./catalog { Catalog, Plan }
+import ./lots { all_within_limits }
 import ./wool { Bale, Limits }
 
 // The search of one pool. A bale is known by its position in `bales`.
@@ -10,20 +13,44 @@ type Search { bales: List<Bale>, limits: Limits, drafts: List<Draft> = [], lot_o
 data Draft { members: List<Size>, blend: Blend }
 
 fn Search.draft(self, members: [Size]) -> Draft {
+  proved require are_positions_in(members, @bales)
+  claim result.members == members and is_blend_of(result.blend, members, @bales, @limits)
+
   var blend = Blend.new(@bales[members[0]], @limits)
-  for member in members[1..] { blend.add(@bales[member]) }
+  for done, member in members[1..] {
+    invariant blend.bales == bales_at(@bales, members[..done + 1]) and blend.limits == @limits
+
+    blend.add(@bales[member])
+  }
+
   Draft { members, blend }
 }
 
 fn Search.add_lot(edit self, members: [Size]) {
-  for member in members { @lot_of[member] = @drafts.size }
+  proved require @is_sound_without(members) and keep_limits(members, @bales, @limits)
+  claim @is_sound() and @bales == old @bales and @limits == old @limits
+
+  for done, member in members {
+    invariant @lot_of.size == @bales.size
+    invariant every at in 0..@bales.size {
+      @lot_of[at] == if members[..done].has(at) { some(@drafts.size) } else { (old @lot_of)[at] }
+    }
+
+    @lot_of[member] = @drafts.size
+  }
+
   @drafts.push(@draft(members))
 }
 
 // The other bales that aren't too far from `seed` to share a lot with it. `blend` is the seed's.
 fn Search.neighbors(self, seed: Size, blend: Blend) -> List<Size> {
+  claim are_positions_in(result, @bales) and not result.has(seed)
+
   var found = List<Size>()
   for at, bale in @bales {
+    invariant (every other in found { other < at and other != seed })
+      and found.all_distinct(other => other)
+
     if at != seed and blend.can_reach(bale) { found.push(at) }
   }
 
@@ -34,9 +61,20 @@ fn Search.neighbors(self, seed: Size, blend: Blend) -> List<Size> {
 // largest lot along the way. It carries on through a group that's out of tolerance, since a later
 // bale may pull the average back.
 fn Search.largest_lot_from(self, seed: Size) -> List<Size>? {
+  proved require @is_sound() and @is_free(seed)
+  claim if result is some(lot) {
+    keep_limits(lot, @bales, @limits) and every at in lot { @is_free(at) }
+  }
+
   var members: List<Size> = [seed], blend = Blend.new(@bales[seed], @limits), lot_size = 1
   var candidates = @neighbors(seed, blend).filter(at => @lot_of[at] is none)
   while members.size < @limits.max_bales {
+    invariant is_blend_of(blend, members, @bales, @limits) and are_positions_in(candidates, @bales)
+    invariant every at in candidates { @is_free(at) and not members.has(at) }
+    invariant every at in members { @is_free(at) }
+    invariant 1 <= lot_size <= members.size <= @limits.max_bales
+    invariant all_within_limits(bales_at(@bales, members[..lot_size]), @limits)
+
     if members.size + candidates.size < @limits.min_bales { return none }
     best = candidates.find_min_by(at => blend.strain_with(@bales[at])) else break
     chosen = candidates.remove(best)
@@ -52,16 +90,32 @@ fn Search.largest_lot_from(self, seed: Size) -> List<Size>? {
 }
 
 fn Search.make_lots(edit self) {
+  proved require @is_sound()
+  claim @is_sound() and @bales == old @bales and @limits == old @limits
+
   for seed in 0..@bales.size {
+    invariant @is_sound() and @bales == old @bales and @limits == old @limits
+
     if @lot_of[seed] is none and @largest_lot_from(seed) is some(members) { @add_lot(members) }
   }
 }
 
 // Adds a free bale to the lot that it suits best. Returns false if no lot can take it.
 fn Search.join_lot(edit self, at: Size) -> Bool {
+  proved require @is_sound() and @is_free(at)
+  claim @is_sound() and @bales == old @bales and @limits == old @limits
+  claim result or (identical(self, old self) and @has_no_place_for(at))
+
   bale = @bales[at]
   var open = List<Size>()
   for index, draft in @drafts {
+    invariant every other in open {
+      other < index and would_take(@drafts[other].members, at, @bales, @limits)
+    }
+
+    invariant open.size > 0
+      or every other in 0..index { not would_take(@drafts[other].members, at, @bales, @limits) }
+
     has_room = draft.members.size < @limits.max_bales
     if has_room and draft.blend.is_within_tolerance_with(bale) { open.push(index) }
   }
@@ -75,8 +129,26 @@ fn Search.join_lot(edit self, at: Size) -> Bool {
 
 // Whether a bale is free, or its lot would still be one after losing both it and `taken`.
 fn Search.can_spare(self, at: Size, taken: [Size]) -> Bool {
+  proved require @is_sound() and @could_lose(taken) and at < @bales.size
+  claim if result { @could_lose(taken + [at]) }
+
+  // Only the bale's own lot is affected.
+  prove every other, draft in @drafts {
+    if @lot_of[at] != other {
+      left_after(draft.members, taken + [at]) == left_after(draft.members, taken)
+    }
+  } by {
+    filter_same(
+      draft.members,
+      member => not (taken + [at]).has(member),
+      member => not taken.has(member),
+    )
+  }
+
   index = @lot_of[at] else return true
   rest = @drafts[index].members.filter(member => member != at and not taken.has(member))
+  prove rest == left_after(@drafts[index].members, taken + [at])
+  prove are_positions_in(rest, @bales)
   rest.size >= @limits.min_bales and @draft(rest).blend.is_within_tolerance()
 }
 
@@ -96,14 +168,24 @@ fn Search.most_available(self, candidates: [Size]) -> Int {
 // Grows a group as `largest_lot_from` does, but also from bales that other lots can spare, and
 // stops as soon as it's a lot.
 fn Search.borrowed_lot_from(self, seed: Size) -> List<Size>? {
+  proved require @is_sound() and @is_free(seed)
+  claim if result is some(lot) { keep_limits(lot, @bales, @limits) and @could_lose(lot) }
+
   var members: List<Size> = [seed], blend = Blend.new(@bales[seed], @limits)
   var candidates = @neighbors(seed, blend)
   if 1 + @most_available(candidates) < @limits.min_bales { return none }
 
   while members.size < @limits.min_bales or not blend.is_within_tolerance() {
+    invariant is_blend_of(blend, members, @bales, @limits) and are_positions_in(candidates, @bales)
+    invariant every at in candidates { not members.has(at) }
+    invariant members.size <= @limits.max_bales and @could_lose(members)
+
     if members.size == @limits.max_bales { return none }
     if members.size + candidates.size < @limits.min_bales { return none }
+    spec unsorted = candidates
     candidates.sort_by(at => blend.strain_with(@bales[at]))
+    proof permutation_distinct(candidates, unsorted, at => at)
+    prove are_positions_in(candidates, @bales) and every at in candidates { not members.has(at) }
     best = try candidates.find_where(at => @can_spare(at, members))
     chosen = candidates.remove(best)
     members.push(chosen)
@@ -116,8 +198,25 @@ fn Search.borrowed_lot_from(self, seed: Size) -> List<Size>? {
 
 // Makes a new lot around a free bale. Returns false if it finds none.
 fn Search.borrow_lot(edit self, seed: Size) -> Bool {
+  proved require @is_sound() and @is_free(seed)
+  claim @is_sound() and @bales == old @bales and @limits == old @limits
+  claim result or identical(self, old self)
+
   members = @borrowed_lot_from(seed) else return false
-  for index in Set.of(members.filter_map(member => @lot_of[member])) {
+  lenders = Set.of(members.filter_map(member => @lot_of[member]))
+  for index in lenders {
+    invariant @drafts.size == old @drafts.size
+    invariant every draft in @drafts { draft.is_lot(@bales, @limits) }
+    invariant every other, draft in @drafts {
+      before = (old @drafts)[other].members
+      draft.members
+        == if lenders.has(other) and not _rest.has(other) {
+          left_after(before, members)
+        } else {
+          before
+        }
+    }
+
     @drafts[index] = @draft(@drafts[index].members.filter(member => not members.has(member)))
   }
 
@@ -128,9 +227,22 @@ fn Search.borrow_lot(edit self, seed: Size) -> Bool {
 // Placing one bale can make room for another, so this goes on until a whole round places none. No
 // bale is ever freed, so it ends.
 fn Search.place_leftovers(edit self) {
+  proved require @is_sound()
+  claim @is_sound() and @bales == old @bales and @limits == old @limits
+  claim every at in 0..@bales.size {
+    if @is_free(at) { @has_no_place_for(at) }
+  }
+
   loop {
+    invariant @is_sound() and @bales == old @bales and @limits == old @limits
+
     var has_placed = false
     for at in 0..@bales.size {
+      invariant @is_sound() and @bales == old @bales and @limits == old @limits
+      invariant has_placed or every done in 0..at {
+        if @is_free(done) { @has_no_place_for(done) }
+      }
+
       if @lot_of[at] is none and (@join_lot(at) or @borrow_lot(at)) { has_placed = true }
     }
 
