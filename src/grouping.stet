@@ -3,8 +3,8 @@ part proofs/grouping
 
 import ./blend { Blend }
 import ./catalog { Catalog, Plan }
-import ./lots { all_within_limits }
-import ./wool { Bale, Limits }
+import ./lots { all_within_limits, has_every_result, is_valid_lot, share_pool }
+import ./wool { Bale, Limits, Pool }
 
 // The search of one pool. A bale is known by its position in `bales`.
 type Search { bales: List<Bale>, limits: Limits, drafts: List<Draft> = [], lot_of: List<Size?> }
@@ -252,11 +252,29 @@ fn Search.place_leftovers(edit self) {
 
 // Returns the members of each lot, as positions in `bales`.
 fn lots_in_pool(take bales: List<Bale>, limits: Limits) -> List<List<Size>> {
+  proved require every bale in bales {
+    share_pool(bale, bales[0]) and has_every_result(bale, limits)
+  }
+
+  claim is_grouping(result, old bales, limits)
+  claim every at, bale in old bales {
+    is_placed(at, result) or fits_none(bale, result, old bales, limits)
+  }
+
   lot_of = List<Size?>.filled(bales.size, none)
   var search = Search { bales, limits, lot_of }
   search.make_lots()
   search.place_leftovers()
-  search.drafts.map(draft => draft.members)
+  found = search.drafts.map(draft => draft.members)
+  prove every at, lot in search.lot_of {
+    if lot is some(index) { found[index].has(at) }
+  }
+
+  prove every at, bale in search.bales {
+    if search.is_free(at) { fits_none(bale, found, search.bales, limits) }
+  }
+
+  found
 }
 
 // Working from the lowest results upward strands fewer bales between lots. Ties go by weight and
@@ -266,20 +284,98 @@ fn search_order(bale: Bale, limits: Limits) -> (Text, Bool, List<Int>, Int, Text
   (bale.brand, bale.pool().is_declared, readings, bale.weight.units, bale.id)
 }
 
-fn plan_lots(bales: [Bale], limits: Limits) -> Plan {
+// The same for the pool that's at these positions among all the bales.
+fn lots_among(pool: [Size], bales: [Bale], limits: Limits) -> List<List<Size>> {
+  proved require are_positions_in(pool, bales)
+  proved require every at in pool {
+    share_pool(bales[at], bales[pool[0]]) and has_every_result(bales[at], limits)
+  }
+
+  claim is_grouping(result, bales, limits)
+  claim every members in result {
+    every at in members { pool.has(at) }
+  }
+
+  claim every at in pool {
+    is_placed(at, result) or fits_none(bales[at], result, bales, limits)
+  }
+
+  found = lots_in_pool(pool.map(at => bales[at]), limits)
+  renumbered = found.map(members => members.map(member => pool[member]))
+  prove every index, members in found {
+    bales_at(bales, renumbered[index]) == bales_at(bales_at(bales, pool), members)
+  }
+
+  prove every member, at in pool {
+    if is_placed(member, found) { is_placed(at, renumbered) }
+  }
+
+  renumbered
+}
+
+// The positions of each pool's fully tested bales, in the order in which they're searched.
+fn pools_of(bales: [Bale], limits: Limits) -> Map<Pool, List<Size>> {
+  claim every key, pool in result {
+    are_positions_in(pool, bales) and every at in pool {
+      bales[at].pool() == key and has_every_result(bales[at], limits)
+    }
+  }
+
+  claim every at, bale in bales {
+    if has_every_result(bale, limits) { result.get(bale.pool()) is some(pool) and pool.has(at) }
+  }
+
   var tested = List<Size>()
   for at, bale in bales {
+    invariant (every other in tested { other < at }) and tested.all_distinct(other => other)
+    invariant every other in 0..at { tested.has(other) == has_every_result(bales[other], limits) }
+
     if bale.is_fully_tested(limits) { tested.push(at) }
   }
 
+  spec unsorted = tested
   tested.sort_by(at => search_order(bales[at], limits))
+  proof permutation_distinct(tested, unsorted, at => at)
+  prove are_positions_in(tested, bales)
+  prove every at, bale in bales { tested.has(at) == has_every_result(bale, limits) }
+  pools = tested.group_by(at => bales[at].pool())
+  prove every key, pool in pools { pool == tested.filter(at => bales[at].pool() == key) }
+  prove every key, pool in pools { are_positions_in(pool, bales) } by {
+    pool_has_no_repeats(tested, bales, key)
+  }
 
-  var plan = Plan { lot_count: 0, lot_of: List<Size?>.filled(bales.size, none) }
-  for pool in tested.chunks_by(at => bales[at].pool()) {
-    for members in lots_in_pool(pool.map(at => bales[at]), limits) {
-      for member in members { plan.lot_of[pool[member]] = plan.lot_count }
-      plan.lot_count += 1
+  pools
+}
+
+fn find_lots(bales: [Bale], limits: Limits) -> List<List<Size>> {
+  claim is_grouping(result, bales, limits)
+  claim every at, bale in bales {
+    is_placed(at, result) or fits_none(bale, result, bales, limits)
+  }
+
+  pools = pools_of(bales, limits)
+  var found = List<List<Size>>()
+  for _, pool in pools {
+    invariant is_grouping(found, bales, limits)
+    invariant every members in found {
+      every at in members { not _rest.has(bales[at].pool()) }
     }
+
+    invariant every at, bale in bales {
+      is_placed(at, found) or fits_none(bale, found, bales, limits)
+    }
+
+    found.append(lots_among(pool, bales, limits))
+  }
+
+  found
+}
+
+fn plan_lots(bales: [Bale], limits: Limits) -> Plan {
+  var plan = Plan { lot_count: 0, lot_of: List<Size?>.filled(bales.size, none) }
+  for members in find_lots(bales, limits) {
+    for member in members { plan.lot_of[member] = plan.lot_count }
+    plan.lot_count += 1
   }
 
   plan

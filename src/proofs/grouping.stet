@@ -68,3 +68,30 @@ spec fn Search.could_lose(self, taken: [Size]) -> Bool {
     keep_limits(left_after(draft.members, taken), @bales, @limits)
   }
 }
+
+// Whether each list of positions is a lot, and no bale is in two of them.
+spec fn is_grouping(groups: [List<Size>], bales: [Bale], limits: Limits) -> Bool {
+  (every members in groups {
+    are_positions_in(members, bales) and is_valid_lot(bales_at(bales, members), limits)
+  })
+    and every index, members in groups {
+      every earlier in 0..index {
+        every at in members { not groups[earlier].has(at) }
+      }
+    }
+}
+
+spec fn is_placed(at: Int, groups: [List<Size>]) -> Bool {
+  any members in groups { members.has(at) }
+}
+
+spec fn fits_none(bale: Bale, groups: [List<Size>], bales: [Bale], limits: Limits) -> Bool {
+  every members in groups {
+    are_positions_in(members, bales) and not is_valid_lot(bales_at(bales, members) + [bale], limits)
+  }
+}
+
+proof fn pool_has_no_repeats(positions: [Size], bales: [Bale], pool: Pool) {
+  require are_positions_in(positions, bales)
+  claim are_positions_in(positions.filter(at => bales[at].pool() == pool), bales)
+}
