@@ -2,8 +2,11 @@
 part proofs/grouping
 
 import ./blend { Blend }
-import ./catalog { Catalog, Plan }
-import ./lots { all_within_limits, has_every_result, is_valid_lot, share_pool }
+import ./catalog { Catalog, Plan, bales_in, positions_in }
+import ./lots {
+  all_within_limits, has_every_result, is_valid_lot, result_of, share_pool, weight_of,
+  weighted_sum_of,
+}
 import ./wool { Bale, Limits, Pool }
 
 // The search of one pool. A bale is known by its position in `bales`.
@@ -372,17 +375,35 @@ fn find_lots(bales: [Bale], limits: Limits) -> List<List<Size>> {
 }
 
 fn plan_lots(bales: [Bale], limits: Limits) -> Plan {
-  var plan = Plan { lot_count: 0, lot_of: List<Size?>.filled(bales.size, none) }
-  for members in find_lots(bales, limits) {
-    for member in members { plan.lot_of[member] = plan.lot_count }
-    plan.lot_count += 1
+  claim result.is_valid(bales, limits)
+  claim every bale in bales_in(none, result.lot_of, bales) {
+    every index in 0..result.lot_count {
+      not is_valid_lot(bales_in(index, result.lot_of, bales) + [bale], limits)
+    }
   }
 
-  plan
+  found = find_lots(bales, limits)
+  var lot_of = List<Size?>.filled(bales.size, none)
+  for index, members in found {
+    invariant lot_of.size == bales.size and indexes(lot_of, found[..index])
+
+    spec before = lot_of
+    for done, member in members {
+      invariant lot_of.size == bales.size
+      invariant every at in 0..bales.size {
+        lot_of[at] == if members[..done].has(at) { some(index) } else { before[at] }
+      }
+
+      lot_of[member] = index
+    }
+  }
+
+  proof plan_is_as_grouped(lot_of, found, bales, limits)
+  Plan { lot_count: found.size, lot_of }
 }
 
 pub fn build_catalog(bales: [Bale], limits: Limits) -> Catalog {
-  claim every lot in result.lots { lot.meets(limits) }
+  claim result.is_finished(limits)
   claim every bale: Bale { result.times_listed(bale) == bales.count_of(bale) }
 
   Catalog.of(bales, plan_lots(bales, limits), limits)

@@ -95,3 +95,83 @@ proof fn pool_has_no_repeats(positions: [Size], bales: [Bale], pool: Pool) {
   require are_positions_in(positions, bales)
   claim are_positions_in(positions.filter(at => bales[at].pool() == pool), bales)
 }
+
+// Whether `lot_of` gives the index of the group that holds each position.
+spec fn indexes(lot_of: [Size?], groups: [List<Size>]) -> Bool {
+  (every lot in lot_of {
+    if lot is some(index) { index < groups.size }
+  })
+    and every index, members in groups {
+      every at, lot in lot_of { members.has(at) == (lot == index) }
+    }
+}
+
+proof fn counted_once(positions: [Int], at: Int) {
+  require positions.all_distinct(other => other)
+  claim positions.count_of(at) == Int(positions.has(at))
+}
+
+proof fn same_bales(a: [Int], b: [Int], bales: [Bale]) {
+  require a.all_distinct(at => at), b.all_distinct(at => at)
+  require every at in a { 0 <= at < bales.size and b.has(at) }, every at in b { a.has(at) }
+  claim is_permutation(a.map(at => bales[at]), b.map(at => bales[at]))
+
+  prove every at in a + b { a.count_of(at) == b.count_of(at) } by {
+    counted_once(a, at)
+    counted_once(b, at)
+  }
+
+  permutation_map(a, b, at => bales[at])
+}
+
+proof fn order_is_ignored(a: [Bale], b: [Bale], limits: Limits) {
+  require is_permutation(a, b)
+  claim if is_valid_lot(a, limits) { is_valid_lot(b, limits) }
+
+  permutation_size(a, b)
+  permutation_has_same_items(a, b)
+  prove weight_of(a) == weight_of(b)
+  prove every test in 0..limits.tests.size {
+    weighted_sum_of(a, test) == weighted_sum_of(b, test)
+  } by {
+    permutation_sum(a, b, bale => bale.weight.units * result_of(bale, test))
+  }
+}
+
+// A plan gives each lot its bales in the file's order, and not the search's. That changes nothing.
+proof fn plan_is_as_grouped(lot_of: [Size?], groups: [List<Size>], bales: [Bale], limits: Limits) {
+  require lot_of.size == bales.size, indexes(lot_of, groups), is_grouping(groups, bales, limits)
+  require every at, bale in bales {
+    is_placed(at, groups) or fits_none(bale, groups, bales, limits)
+  }
+
+  claim every index in 0..groups.size { is_valid_lot(bales_in(index, lot_of, bales), limits) }
+  claim every bale in bales_in(none, lot_of, bales) {
+    every index in 0..groups.size {
+      not is_valid_lot(bales_in(index, lot_of, bales) + [bale], limits)
+    }
+  }
+
+  prove every index, members in groups {
+    is_permutation(bales_in(index, lot_of, bales), bales_at(bales, members))
+  } by {
+    same_bales(positions_in(index, lot_of), members, bales)
+  }
+
+  prove every index, members in groups { is_valid_lot(bales_in(index, lot_of, bales), limits) } by {
+    order_is_ignored(bales_at(bales, members), bales_in(index, lot_of, bales), limits)
+  }
+
+  prove every bale in bales_in(none, lot_of, bales) { fits_none(bale, groups, bales, limits) }
+  prove every bale in bales_in(none, lot_of, bales) {
+    every index, members in groups {
+      not is_valid_lot(bales_in(index, lot_of, bales) + [bale], limits)
+    }
+  } by {
+    order_is_ignored(
+      bales_in(index, lot_of, bales) + [bale],
+      bales_at(bales, members) + [bale],
+      limits,
+    )
+  }
+}
