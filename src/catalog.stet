@@ -40,6 +40,8 @@ pub spec fn Catalog.times_listed(self, bale: Bale) -> Int {
   @lots.sum(lot => lot.bales.count_of(bale)) + @leftovers.count_of(bale)
 }
 
+pub spec fn Catalog.bales(self) -> [Bale] { @lots.flat_map(lot => lot.bales) + @leftovers }
+
 // Whether every lot meets the limits, and no leftover could simply be added to one.
 pub spec fn Catalog.is_finished(self, limits: Limits) -> Bool {
   every lot in @lots {

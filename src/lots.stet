@@ -30,13 +30,15 @@ pub spec fn weighted_sum_of(bales: [Bale], test: Int) -> Int {
   bales.sum(bale => bale.weight.units * result_of(bale, test))
 }
 
-// This is |result - average| <= tolerance for every bale, multiplied through by the total weight.
+// This is |result - average| <= tolerance, multiplied through by the total weight.
+pub spec fn is_within(bale: Bale, bales: [Bale], test: Int, tolerance: Int) -> Bool {
+  (result_of(bale, test) - tolerance) * weight_of(bales)
+    <= weighted_sum_of(bales, test)
+    <= (result_of(bale, test) + tolerance) * weight_of(bales)
+}
+
 pub spec fn all_within(bales: [Bale], test: Int, tolerance: Int) -> Bool {
-  every bale in bales {
-    (result_of(bale, test) - tolerance) * weight_of(bales)
-      <= weighted_sum_of(bales, test)
-      <= (result_of(bale, test) + tolerance) * weight_of(bales)
-  }
+  every bale in bales { is_within(bale, bales, test, tolerance) }
 }
 
 pub spec fn all_within_limits(bales: [Bale], limits: Limits) -> Bool {
@@ -92,6 +94,9 @@ fn Average.rounded(self) -> Amount {
 // Returns the position of a bale that's out of tolerance of the average of all these bales.
 pub fn find_outlier(bales: [Bale], test: Int, tolerance: Tolerance) -> Int? {
   claim (result is none) == all_within(bales, test, tolerance.units)
+  claim if result is some(at) {
+    0 <= at < bales.size and not is_within(bales[at], bales, test, tolerance.units)
+  }
 
   average = Average.of(bales, test)
   bales.find_where(bale => not average.is_near(bale.reading(test), tolerance))

@@ -1,7 +1,12 @@
 // Works out why each leftover is in no lot. It looks only at the finished catalog, so a reason
 // doesn't depend on the order in which the search tried things.
+part proofs/reasons
+
 import ./catalog { Catalog }
-import ./lots { Lot, find_outlier }
+import ./lots {
+  Lot, all_within_limits, find_outlier, has_every_result, is_valid_lot, is_within, result_of,
+  share_pool,
+}
 import ./wool { Bale, Limits, Pool }
 
 // Tests and lots are given by their indexes. A count of bales includes the leftover itself.
@@ -16,18 +21,113 @@ pub type Reason =
   | upsets_nearest_lot(lot: Int, test: Int, outlier_id: Text)
   | no_lot_found
 
+// The bales that share this one's pool and are fully tested, wherever they ended up.
+pub spec fn peers_of(bale: Bale, bales: [Bale], limits: Limits) -> [Bale] {
+  bales.filter(peer => share_pool(peer, bale) and has_every_result(peer, limits))
+}
+
+pub spec fn are_near(a: Bale, b: Bale, test: Int, limits: Limits) -> Bool {
+  0 <= test < limits.tests.size
+    and (result_of(a, test) - result_of(b, test)).abs() <= 2 * limits.tests[test].tolerance.units
+}
+
+pub spec fn are_near_on_all_tests(a: Bale, b: Bale, limits: Limits) -> Bool {
+  every test in 0..limits.tests.size { are_near(a, b, test, limits) }
+}
+
+// What the first four reasons assert about a bale and its peers.
+pub spec fn Reason.rules_out_any_lot(self, bale: Bale, peers: [Bale], limits: Limits) -> Bool {
+  is_tested = has_every_result(bale, limits)
+  match self {
+    :untested(tests) => {
+      not is_tested and every test: Int {
+        tests.has(test) == (0 <= test < limits.tests.size and not bale.has_result(test))
+      }
+    }
+    :too_few_bales(count) => is_tested and count == peers.size and count < limits.min_bales
+    :too_few_near(test, count) => {
+      is_tested
+        and 0 <= test < limits.tests.size
+        and count == peers.count(peer => are_near(bale, peer, test, limits))
+        and count < limits.min_bales
+    }
+    :too_few_near_on_all_tests(count) => {
+      is_tested
+        and count == peers.count(peer => are_near_on_all_tests(bale, peer, limits))
+        and count < limits.min_bales
+    }
+    else => false
+  }
+}
+
+// What the next two assert about a bale and the lot at `index`.
+pub spec fn Reason.rules_out_lot(self, bale: Bale, lot: Lot, index: Int, limits: Limits) -> Bool {
+  joined = [bale] + lot.bales
+  match self {
+    :nearest_lot_is_full(named) => {
+      named == index and lot.bales.size == limits.max_bales and all_within_limits(joined, limits)
+    }
+    :upsets_nearest_lot(named, test, outlier_id) => {
+      named == index and 0 <= test < limits.tests.size and any outlier in joined {
+        outlier.id == outlier_id
+          and not is_within(outlier, joined, test, limits.tests[test].tolerance.units)
+      }
+    }
+    else => false
+  }
+}
+
+// Whether the lot that a reason names is the nearest is left to the tests.
+pub spec fn Reason.is_true_of(self, bale: Bale, catalog: Catalog, limits: Limits) -> Bool {
+  match self {
+    :untested(_) | :too_few_bales(_) | :too_few_near(_, _) | :too_few_near_on_all_tests(_) =>
+      @rules_out_any_lot(bale, peers_of(bale, catalog.bales(), limits), limits)
+    :nearest_lot_is_full(index) | :upsets_nearest_lot(index, _, _) => {
+      has_every_result(bale, limits)
+        and catalog.lots.get(index) is some(lot)
+        and is_pool_of(lot, bale)
+        and @rules_out_lot(bale, lot, index, limits)
+    }
+    :no_lot_found => every lot in catalog.lots { not is_pool_of(lot, bale) }
+  }
+}
+
+pub spec fn is_pool_of(lot: Lot, bale: Bale) -> Bool {
+  lot.bales.size > 0 and share_pool(lot.bales[0], bale)
+}
+
 // A pool's fully tested bales, whether they're in lots or not, and the indexes of its lots.
 data Peers { bales: List<Bale> = [], lots: List<Int> = [] }
 
 fn peers_by_pool(catalog: Catalog, limits: Limits) -> Map<Pool, Peers> {
+  proved require catalog.is_finished(limits)
+  claim every bale in catalog.leftovers { result.has(bale.pool()) }
+  claim are_peers(result, catalog.bales(), catalog.lots, limits)
+
   var pools = Map<Pool, Peers>()
   for index, lot in catalog.lots {
+    invariant are_peers(
+      pools,
+      catalog.lots[..index].flat_map(done => done.bales),
+      catalog.lots[..index],
+      limits,
+    )
+
+    proof lot_is_in_one_pool(lot, limits)
     edit peers = pools.get_or_insert(lot.bales[0].pool(), Peers {})
     peers.lots.push(index)
     peers.bales.extend(lot.bales)
   }
 
-  for bale in catalog.leftovers {
+  for at, bale in catalog.leftovers {
+    invariant every done in catalog.leftovers[..at] { pools.has(done.pool()) }
+    invariant are_peers(
+      pools,
+      catalog.lots.flat_map(lot => lot.bales) + catalog.leftovers[..at],
+      catalog.lots,
+      limits,
+    )
+
     edit peers = pools.get_or_insert(bale.pool(), Peers {})
     if bale.is_fully_tested(limits) { peers.bales.push(bale) }
   }
@@ -38,10 +138,18 @@ fn peers_by_pool(catalog: Catalog, limits: Limits) -> Map<Pool, Peers> {
 // Two bales in one lot are both within tolerance of its average, so within twice that of each
 // other.
 fn is_near(a: Bale, b: Bale, test: Int, limits: Limits) -> Bool {
+  claim result == are_near(a, b, test, limits)
+
   (a.reading(test).units - b.reading(test).units).abs() <= 2 * limits.tests[test].tolerance.units
 }
 
 fn why_no_lot_is_possible(bale: Bale, peers: [Bale], limits: Limits) -> Reason? {
+  claim if result is some(reason) {
+    reason.rules_out_any_lot(bale, peers, limits)
+  } else {
+    has_every_result(bale, limits)
+  }
+
   tests = List.filled_by(limits.tests.size, test => test)
   missing = tests.filter(test => not bale.has_result(test))
   if not missing.is_empty() { return :untested(missing) }
@@ -71,6 +179,9 @@ fn distance(bale: Bale, lot: Lot, limits: Limits) -> F64 {
 
 // Tolerance comes before size, so that a lot is only called full if more room would have helped.
 fn why_not_in_lot(bale: Bale, lot: Lot, index: Int, limits: Limits) -> Reason {
+  proved require lot.meets(limits) and is_pool_of(lot, bale) and has_every_result(bale, limits)
+  claim result.rules_out_lot(bale, lot, index, limits)
+
   joined = [bale] + lot.bales
   for test, lab_test in limits.tests {
     if find_outlier(joined, test, lab_test.tolerance) is some(at) {
@@ -82,16 +193,30 @@ fn why_not_in_lot(bale: Bale, lot: Lot, index: Int, limits: Limits) -> Reason {
   :nearest_lot_is_full(index)
 }
 
+fn reason_for(bale: Bale, peers: Peers, catalog: Catalog, limits: Limits) -> Reason {
+  proved require catalog.is_finished(limits) and catalog.leftovers.has(bale)
+  proved require peers.are_of(bale.pool(), catalog.bales(), catalog.lots, limits)
+  claim result.is_true_of(bale, catalog, limits)
+
+  prove peers.bales == peers_of(bale, catalog.bales(), limits)
+  if why_no_lot_is_possible(bale, peers.bales, limits) is some(reason) { return reason }
+  nearest = peers.lots.min_by(index => distance(bale, catalog.lots[index], limits))
+    else return :no_lot_found
+  why_not_in_lot(bale, catalog.lots[nearest], nearest, limits)
+}
+
 // Returns a reason for each leftover, in the same order.
 pub fn explain(catalog: Catalog, limits: Limits) -> List<Reason> {
+  proved require catalog.is_finished(limits)
   claim result.size == catalog.leftovers.size
+  claim every at, reason in result { reason.is_true_of(catalog.leftovers[at], catalog, limits) }
 
   pools = peers_by_pool(catalog, limits)
-  catalog.leftovers.map(bale => {
+  var found = List<Reason>()
+  for bale in catalog.leftovers {
     peers = pools.get(bale.pool()) else panic("every leftover's pool was added")
-    if why_no_lot_is_possible(bale, peers.bales, limits) is some(reason) { return reason }
-    nearest = peers.lots.min_by(index => distance(bale, catalog.lots[index], limits))
-      else return :no_lot_found
-    why_not_in_lot(bale, catalog.lots[nearest], nearest, limits)
-  })
+    found.push(reason_for(bale, peers, catalog, limits))
+  }
+
+  found
 }

@@ -114,6 +114,8 @@ fn paragraph(lines: [Text]) -> Text {
 }
 
 pub fn catalog_text(catalog: Catalog, limits: Limits) -> Text {
+  proved require catalog.is_finished(limits)
+
   var paragraphs: List<Text> = [paragraph(summary_lines(catalog, limits))]
   for index, lot in catalog.lots { paragraphs.push(paragraph(lot_lines(lot, index, limits))) }
   for at, reason in reasons.explain(catalog, limits) {
