@@ -5,7 +5,7 @@ part proofs/reasons
 import ./catalog { Catalog }
 import ./lots {
   Lot, all_within_limits, find_outlier, has_every_result, is_valid_lot, is_within, result_of,
-  share_pool,
+  share_pool, weight_of,
 }
 import ./wool { Bale, Limits, Pool }
 
@@ -58,6 +58,37 @@ pub spec fn Reason.rules_out_any_lot(self, bale: Bale, peers: [Bale], limits: Li
     }
     else => false
   }
+}
+
+// A clerk who reads one of those won't try to place the bale by hand. So however the bales are
+// grouped, there must be no lot that holds it.
+pub proof fn no_grouping_could_place(
+  bale: Bale,
+  reason: Reason,
+  group: [Bale],
+  bales: [Bale],
+  limits: Limits,
+) {
+  require reason.rules_out_any_lot(bale, peers_of(bale, bales, limits), limits)
+  require group.has(bale), is_drawn_from(group, bales)
+  claim not is_valid_lot(group, limits)
+
+  if is_valid_lot(group, limits) {
+    peers = peers_of(bale, bales, limits)
+    prove is_drawn_from(group, peers)
+    prove every other in group { are_near_on_all_tests(bale, other, limits) } by {
+      lot_is_near(bale, other, group, limits)
+    }
+
+    count_covers(group, peers, peer => are_near_on_all_tests(bale, peer, limits))
+    if reason is :too_few_near(test, _) {
+      count_covers(group, peers, peer => are_near(bale, peer, test, limits))
+    }
+  }
+}
+
+pub spec fn is_drawn_from(group: [Bale], bales: [Bale]) -> Bool {
+  every bale in group { group.count_of(bale) <= bales.count_of(bale) }
 }
 
 // What the next two assert about a bale and the lot at `index`.

@@ -33,3 +33,20 @@ proof fn lot_is_in_one_pool(lot: Lot, limits: Limits) {
     tested_in(pool, lot.bales, limits) == if holds_pool(lot, pool) { lot.bales } else { [] }
   }
 }
+
+proof fn lot_is_near(a: Bale, b: Bale, group: [Bale], limits: Limits) {
+  require is_valid_lot(group, limits), group.has(a), group.has(b)
+  claim are_near_on_all_tests(a, b, limits)
+
+  prove weight_of(group) > 0
+}
+
+proof fn count_covers(group: [Bale], bales: [Bale], passes: fn(Bale) -> Bool) {
+  require is_drawn_from(group, bales), every bale in group { passes(bale) }
+  claim group.size <= bales.count(passes)
+  decreases group.size
+
+  if group.last() is some(last) and bales.find(last) is some(at) {
+    count_covers(group[..group.size - 1], bales.without(at), passes)
+  }
+}
