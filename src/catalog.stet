@@ -52,6 +52,7 @@ pub spec fn Catalog.is_finished(self, limits: Limits) -> Bool {
 pub fn Catalog.of(bales: [Bale], plan: Plan, limits: Limits) -> Catalog {
   require plan.lot_of.size == bales.size
   proved require plan.is_valid(bales, limits)
+  claim never panics
   claim result.lots.size == plan.lot_count
     and result.leftovers == bales_in(none, plan.lot_of, bales)
   claim every index, lot in result.lots { lot.bales == bales_in(index, plan.lot_of, bales) }
@@ -79,6 +80,7 @@ pub fn Catalog.of(bales: [Bale], plan: Plan, limits: Limits) -> Catalog {
         == groups[..at].sum(done => done.count_of(other))
     }
 
+    prove is_valid_lot(group, limits)
     finished.push(Lot.of(group, limits) else panic("the plan has a lot that breaks the limits"))
   }
 

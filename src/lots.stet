@@ -30,6 +30,12 @@ pub spec fn weighted_sum_of(bales: [Bale], test: Int) -> Int {
   bales.sum(bale => bale.weight.units * result_of(bale, test))
 }
 
+// A list holds at most 2^48 items, so with these bounds no total overflows an i128.
+proof fn totals_are_bounded(bales: [Bale], test: Int) {
+  claim bales.size <= weight_of(bales) <= 1_000_000_000 * bales.size
+  claim weighted_sum_of(bales, test).abs() <= 1_000_000_000 * weight_of(bales)
+}
+
 // This is |result - average| <= tolerance, multiplied through by the total weight.
 pub spec fn is_within(bale: Bale, bales: [Bale], test: Int, tolerance: Int) -> Bool {
   (result_of(bale, test) - tolerance) * weight_of(bales)
@@ -66,10 +72,16 @@ pub spec fn is_valid_lot(bales: [Bale], limits: Limits) -> Bool {
 data Average { weighted_sum: i128, weight: i128 }
 
 fn Average.of(bales: [Bale], test: Int) -> Average {
+  proved require every bale in bales { bale.has_result(test) }
+  claim never panics
   claim result.weight == weight_of(bales) and result.weighted_sum == weighted_sum_of(bales, test)
 
   var weighted_sum: i128 = 0, weight: i128 = 0
-  for bale in bales {
+  for at, bale in bales {
+    invariant weight == weight_of(bales[..at])
+      and weighted_sum == weighted_sum_of(bales[..at], test)
+
+    proof totals_are_bounded(bales[..at], test)
     weight += bale.weight.units
     weighted_sum += bale.weight.units * bale.reading(test).units
   }
@@ -86,6 +98,8 @@ fn Average.is_near(self, reading: Reading, tolerance: Tolerance) -> Bool {
 // Rounds to the nearest thousandth, and upward from a half.
 fn Average.rounded(self) -> Amount {
   require @weight > 0
+  proved require @weight <= 1 << 80 and @weighted_sum.abs() <= 1_000_000_000 * @weight
+  claim never panics
   claim (2 * result.units - 1) * @weight <= 2 * @weighted_sum < (2 * result.units + 1) * @weight
 
   Amount.units(Int((2 * @weighted_sum + @weight).floor_div(2 * @weight)))
@@ -93,11 +107,14 @@ fn Average.rounded(self) -> Amount {
 
 // Returns the position of a bale that's out of tolerance of the average of all these bales.
 pub fn find_outlier(bales: [Bale], test: Int, tolerance: Tolerance) -> Int? {
+  proved require every bale in bales { bale.has_result(test) }
+  claim never panics
   claim (result is none) == all_within(bales, test, tolerance.units)
   claim if result is some(at) {
     0 <= at < bales.size and not is_within(bales[at], bales, test, tolerance.units)
   }
 
+  proof totals_are_bounded(bales, test)
   average = Average.of(bales, test)
   bales.find_where(bale => not average.is_near(bale.reading(test), tolerance))
 }
@@ -140,6 +157,7 @@ pub spec fn Lot.meets(self, limits: Limits) -> Bool {
 
 // Returns none if these bales can't be sold as one lot.
 pub fn Lot.of(bales: [Bale], limits: Limits) -> Lot? {
+  claim never panics
   claim (result is not none) == is_valid_lot(bales, limits)
   claim if result is some(lot) { lot.bales == bales and lot.meets(limits) }
 
@@ -150,6 +168,7 @@ pub fn Lot.of(bales: [Bale], limits: Limits) -> Lot? {
   var averages = List<Amount>()
   for test, lab_test in limits.tests {
     if find_outlier(bales, test, lab_test.tolerance) is not none { return none }
+    proof totals_are_bounded(bales, test)
     averages.push(Average.of(bales, test).rounded())
   }
 

@@ -197,8 +197,13 @@ fn why_no_lot_is_possible(bale: Bale, peers: [Bale], limits: Limits) -> Reason? 
 
 // How many tolerances the bale is from the lot's average, on the test where it's furthest.
 fn distance(bale: Bale, lot: Lot, limits: Limits) -> F64 {
+  proved require lot.meets(limits) and has_every_result(bale, limits)
+  claim never panics
+
   var furthest = 0.0
   for test, lab_test in limits.tests {
+    prove (result_of(lot.bales[0], test) - lot.averages[test].units).abs()
+      <= lab_test.tolerance.units
     gap = (bale.reading(test).units - lot.averages[test].units).abs()
     if gap > 0 {
       furthest = max(furthest, F64(gap) / F64(lab_test.tolerance.units))
@@ -211,6 +216,8 @@ fn distance(bale: Bale, lot: Lot, limits: Limits) -> F64 {
 // Tolerance comes before size, so that a lot is only called full if more room would have helped.
 fn why_not_in_lot(bale: Bale, lot: Lot, index: Int, limits: Limits) -> Reason {
   proved require lot.meets(limits) and is_pool_of(lot, bale) and has_every_result(bale, limits)
+  proved require not is_valid_lot(lot.bales + [bale], limits)
+  claim never panics
   claim result.rules_out_lot(bale, lot, index, limits)
 
   joined = [bale] + lot.bales
@@ -227,6 +234,7 @@ fn why_not_in_lot(bale: Bale, lot: Lot, index: Int, limits: Limits) -> Reason {
 fn reason_for(bale: Bale, peers: Peers, catalog: Catalog, limits: Limits) -> Reason {
   proved require catalog.is_finished(limits) and catalog.leftovers.has(bale)
   proved require peers.are_of(bale.pool(), catalog.bales(), catalog.lots, limits)
+  claim never panics
   claim result.is_true_of(bale, catalog, limits)
 
   prove peers.bales == peers_of(bale, catalog.bales(), limits)
@@ -239,6 +247,7 @@ fn reason_for(bale: Bale, peers: Peers, catalog: Catalog, limits: Limits) -> Rea
 // Returns a reason for each leftover, in the same order.
 pub fn explain(catalog: Catalog, limits: Limits) -> List<Reason> {
   proved require catalog.is_finished(limits)
+  claim never panics
   claim result.size == catalog.leftovers.size
   claim every at, reason in result { reason.is_true_of(catalog.leftovers[at], catalog, limits) }
 
