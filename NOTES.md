@@ -22,7 +22,10 @@
 - Declared bales of one brand may share a lot even if they declare different things.
 - No leftover could simply be added to a lot of its brand and kind (declared or not).
 - A leftover's reason speaks of one lot at most: the one whose averages are nearest to its results.
-- Two bales count as "near enough" if they're no more than twice the tolerance apart.
+  That's measured in tolerances, on the test where it's furthest. A test with a tolerance of 0 comes
+  before the others, and is measured in its own unit.
+- Two bales count as "near enough" if they're no more than twice the tolerance apart. A bale
+  that lacks a result is never counted.
 - Lots are numbered by brand, with clean lots before declared ones. The order of the file's rows
   doesn't change them, but the order of the `-t` options may. Leftovers are in the file's order.
 - Headings are matched in any case, spaces around a cell are dropped, and blank rows are skipped.

@@ -175,6 +175,8 @@ fn is_near(a: Bale, b: Bale, test: Int, limits: Limits) -> Bool {
 }
 
 fn why_no_lot_is_possible(bale: Bale, peers: [Bale], limits: Limits) -> Reason? {
+  proved require every peer in peers { has_every_result(peer, limits) }
+  claim never panics
   claim if result is some(reason) {
     reason.rules_out_any_lot(bale, peers, limits)
   } else {
@@ -195,22 +197,25 @@ fn why_no_lot_is_possible(bale: Bale, peers: [Bale], limits: Limits) -> Reason? 
   if count < limits.min_bales { :too_few_near_on_all_tests(count) } else { none }
 }
 
-// How many tolerances the bale is from the lot's average, on the test where it's furthest.
-fn distance(bale: Bale, lot: Lot, limits: Limits) -> F64 {
+// How many tolerances the bale is from the lot's average, on the test where it's furthest. A gap on
+// a test with no tolerance is beyond any number of those, so it comes first, in thousandths.
+fn distance(bale: Bale, lot: Lot, limits: Limits) -> (Int, F64) {
   proved require lot.meets(limits) and has_every_result(bale, limits)
   claim never panics
 
-  var furthest = 0.0
+  var exact_gap = 0, furthest = 0.0
   for test, lab_test in limits.tests {
     prove (result_of(lot.bales[0], test) - lot.averages[test].units).abs()
       <= lab_test.tolerance.units
     gap = (bale.reading(test).units - lot.averages[test].units).abs()
-    if gap > 0 {
+    if lab_test.tolerance == 0 {
+      exact_gap = max(exact_gap, gap)
+    } else {
       furthest = max(furthest, F64(gap) / F64(lab_test.tolerance.units))
     }
   }
 
-  furthest
+  (exact_gap, furthest)
 }
 
 // Tolerance comes before size, so that a lot is only called full if more room would have helped.

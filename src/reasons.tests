@@ -1,6 +1,7 @@
+import random
 import ./grouping { build_catalog }
 import ./samples { Sample, SampleLimits, bale, bales_from, micron_limits }
-import ./wool { LabTest }
+import ./wool { Amount, LabTest }
 
 fn reasons_for(bales: [Bale], limits: Limits) -> List<Reason> {
   explain(build_catalog(bales, limits), limits)
@@ -40,6 +41,61 @@ test "the reason names the bale that would be out of tolerance" {
     == [:upsets_nearest_lot(0, 0, "light")]
   expect reasons_for(pair + [bale(19.9, weight: 300, id: "heavy")], micron_limits(2, 4))
     == [:upsets_nearest_lot(0, 0, "1")]
+}
+
+test "a tolerance of 0 doesn't make every lot equally far" {
+  var limits = micron_limits(2, 4, tolerance: 0)
+  limits.tests.push(LabTest { name: "strength", tolerance: 1 })
+  bales = List.filled(2, Bale { ..bale(0), results: [10, 40] })
+    + List.filled(2, Bale { ..bale(0), results: [19.9, 11] })
+    + [Bale { ..bale(0), results: [20, 10] }, Bale { ..bale(0, weight: 101), results: [20, 12] }]
+  expect reasons_for(bales, limits)
+    == [:upsets_nearest_lot(1, 0, "1"), :upsets_nearest_lot(1, 0, "1")]
+}
+
+// How far a bale is from a lot, in whole numbers: its largest gap on a test with no tolerance, and
+// then on the others, where 6000 is one tolerance. The sample tolerances all divide that.
+fn exact_distance(leftover: Bale, lot: Lot, limits: Limits) -> (Int, Int) {
+  var exact = 0, scaled = 0
+  for test, lab_test in limits.tests {
+    gap = (leftover.reading(test).units - lot.averages[test].units).abs()
+    tolerance = lab_test.tolerance.units
+    if tolerance == 0 {
+      exact = max(exact, gap)
+    } else {
+      scaled = max(scaled, gap * (6000 / tolerance))
+    }
+  }
+
+  (exact, scaled)
+}
+
+test "the lot that a reason names is the nearest in its pool" {
+  limits = SampleLimits {
+    extra_min: 1,
+    extra_max: each(0, 2),
+    micron: each(0..=3),
+    strength: each(0..=3),
+  }.limits()
+
+  var rng = random.new(1), named = 0
+  for _ in 0..20 {
+    bales = List.filled_by(31, _ => Bale {
+      ..bale(0, weight: Amount.units(1000 * (100 + rng.below(3)))),
+      results: [Amount.units(500 * rng.below(5)), Amount.units(1000 * rng.below(9))],
+    })
+
+    catalog = build_catalog(bales, limits)
+    for at, reason in explain(catalog, limits) {
+      if reason is :nearest_lot_is_full(index) | :upsets_nearest_lot(index, _, _) {
+        distances = catalog.lots.map(lot => exact_distance(catalog.leftovers[at], lot, limits))
+        expect distances.all(other => distances[index] <= other)
+        named += 1
+      }
+    }
+  }
+
+  expect named > 0 or limits.max_bales > 2
 }
 
 test "near bales may have no average that suits them all" {
