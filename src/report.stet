@@ -1,7 +1,7 @@
 // Writes the catalog as text for people to read.
 import printf { replace_control_chars }
-import unicode
 import ./catalog { Catalog }
+import ./columns { Alignment }
 import ./lots { Lot }
 import ./reasons { Reason }
 import ./wool { Amount, Bale, Limits }
@@ -12,32 +12,33 @@ fn bale_count(count: Int) -> Text { count.with_noun("bale", "bales") }
 
 fn declaration_line(declared: Str) -> Text { "  DECLARED: {declared}" }
 
-// The length of a number's decimal point and the digits after it.
-fn fraction_size(text: Str) -> Int { text.size - text.bytes.find_or_end('.') }
+fn heading_cells(lot: Lot, limits: Limits) -> List<Text> {
+  var cells: List<Text> = ["bale", "weight"]
+  for test in limits.tests { cells.push(test.name) }
+  if not lot.declarations.is_empty() { cells.push("declarations") }
+  cells
+}
 
-// Pads the numbers on the right, so that their decimal points line up in a right-aligned column.
-fn number_column(heading: Str, amounts: [Amount]) -> List<Text> {
-  texts = amounts.map(amount => number(amount))
-  widest = texts.map(text => fraction_size(text)).max() else panic("a lot has a bale")
-  ["{heading}"] + texts.map(text => text + " ".repeat(widest - fraction_size(text)))
+fn bale_cells(bale: Bale, limits: Limits) -> List<Text> {
+  var cells: List<Text> = [bale.id, number(bale.weight)]
+  for test in 0..limits.tests.size { cells.push(number(bale.reading(test))) }
+  if not bale.declarations.is_empty() { cells.push(bale.declarations.join("; ")) }
+  cells
+}
+
+fn total_cells(lot: Lot) -> List<Text> {
+  var cells: List<Text> = ["whole lot", number(lot.weight())]
+  for average in lot.averages { cells.push(number(average)) }
+  cells
 }
 
 // A row for each bale, and a last one with the lot's total weight and its averages.
 fn lot_table(lot: Lot, limits: Limits) -> List<Text> {
-  var columns: List<List<Text>> = [["bale"] + lot.bales.map(bale => bale.id) + ["whole lot"]]
-  columns.push(number_column("weight", lot.bales.map(bale => Amount(bale.weight)) + [lot.weight()]))
-  for test, lab_test in limits.tests {
-    readings = lot.bales.map(bale => Amount(bale.reading(test)))
-    columns.push(number_column(lab_test.name, readings + [lot.averages[test]]))
-  }
-
-  alignments = [unicode.Align.left] + List.filled(columns.size - 1, unicode.Align.right)
-  if not lot.declarations.is_empty() {
-    columns.push(["declarations"] + lot.bales.map(bale => bale.declarations.join("; ")) + [""])
-  }
-
-  rows = List.filled_by(lot.bales.size + 2, row => columns.map(column => column[row]))
-  unicode.format_table(rows, alignments).lines().map(line => "  {line.trim_end()}")
+  var rows: List<List<Text>> = [heading_cells(lot, limits)]
+  for bale in lot.bales { rows.push(bale_cells(bale, limits)) }
+  rows.push(total_cells(lot))
+  numbers = List.filled(1 + limits.tests.size, Alignment.point)
+  columns.lay_out(rows, [Alignment.left] + numbers + [Alignment.left])
 }
 
 fn lot_lines(lot: Lot, index: Int, limits: Limits) -> List<Text> {

@@ -102,3 +102,12 @@ test "each bale is printed once, under its brand and its declarations" (
     expect listed.declarations.all(declared => home.contains("DECLARED: {declared}\n"))
   }
 }
+
+test "a direction mark in a table is shown, so two ids can't look the same" {
+  text = text_for([bale(18, id: "7"), bale(18, id: "7\u{200e}")], micron_limits(2, 2))
+  expect text.contains("\n  7             100      18\n  7\u{fffd}            100      18\n")
+}
+
+test "a number is printed exactly" (units: Int) {
+  expect Amount.read(number(Amount.units(units))) == Amount.units(units)
+}
