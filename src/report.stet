@@ -1,7 +1,7 @@
 // Writes the catalog as text for people to read.
 import printf { replace_control_chars }
 import ./catalog { Catalog }
-import ./columns { Alignment }
+import ./columns { Alignment, is_row }
 import ./lots { Lot }
 import ./reasons { Reason }
 import ./wool { Amount, Bale, Limits }
@@ -10,9 +10,17 @@ fn number(amount: Amount) -> Text { amount.text().without_trailing_zeros() }
 
 fn bale_count(count: Int) -> Text { count.with_noun("bale", "bales") }
 
-fn declaration_line(declared: Str) -> Text { "  DECLARED: {declared}" }
+fn declaration_line(declared: Str) -> Text {
+  claim result == "  DECLARED: " + declared
+
+  "  DECLARED: {declared}"
+}
 
 fn heading_cells(lot: Lot, limits: Limits) -> List<Text> {
+  claim result.size == 2 + limits.tests.size + Int(lot.declarations.size > 0)
+  claim result[0] == "bale" and result[1] == "weight"
+  claim every at, test in limits.tests { result[2 + at] == test.name }
+
   var cells: List<Text> = ["bale", "weight"]
   for test in limits.tests { cells.push(test.name) }
   if not lot.declarations.is_empty() { cells.push("declarations") }
@@ -20,6 +28,14 @@ fn heading_cells(lot: Lot, limits: Limits) -> List<Text> {
 }
 
 fn bale_cells(bale: Bale, limits: Limits) -> List<Text> {
+  claim result.size == 2 + limits.tests.size + Int(bale.declarations.size > 0)
+  claim result[0] == bale.id and result[1] == number(bale.weight)
+  claim every test in 0..limits.tests.size {
+    bale.results.get(test) is some(some(reading)) and result[2 + test] == number(reading)
+  }
+
+  claim if bale.declarations.size > 0 { result[result.size - 1] == bale.declarations.join("; ") }
+
   var cells: List<Text> = [bale.id, number(bale.weight)]
   for test in 0..limits.tests.size { cells.push(number(bale.reading(test))) }
   if not bale.declarations.is_empty() { cells.push(bale.declarations.join("; ")) }
@@ -27,6 +43,10 @@ fn bale_cells(bale: Bale, limits: Limits) -> List<Text> {
 }
 
 fn total_cells(lot: Lot) -> List<Text> {
+  claim result.size == 2 + lot.averages.size
+  claim result[0] == "whole lot" and result[1] == number(lot.weight())
+  claim every test, average in lot.averages { result[2 + test] == number(average) }
+
   var cells: List<Text> = ["whole lot", number(lot.weight())]
   for average in lot.averages { cells.push(number(average)) }
   cells
@@ -34,6 +54,11 @@ fn total_cells(lot: Lot) -> List<Text> {
 
 // A row for each bale, and a last one with the lot's total weight and its averages.
 fn lot_table(lot: Lot, limits: Limits) -> List<Text> {
+  claim result.size == lot.bales.size + 2
+  claim is_row(result[0], heading_cells(lot, limits))
+  claim every at, bale in lot.bales { is_row(result[1 + at], bale_cells(bale, limits)) }
+  claim is_row(result[result.size - 1], total_cells(lot))
+
   var rows: List<List<Text>> = [heading_cells(lot, limits)]
   for bale in lot.bales { rows.push(bale_cells(bale, limits)) }
   rows.push(total_cells(lot))
@@ -45,6 +70,12 @@ fn lot_lines(lot: Lot, index: Int, limits: Limits) -> List<Text> {
   claim every bale in lot.bales {
     every declared in bale.declarations { result.has(declaration_line(declared)) }
   }
+
+  // A heading, the lot's own declarations and its table, and nothing else.
+  claim result.size > lot.declarations.size
+  claim result[0] == "Lot {index + 1}: {lot.brand}, {lot.bales.size.with_noun("bale", "bales")}"
+  claim every at, declared in lot.declarations { result[1 + at] == declaration_line(declared) }
+  claim result[1 + lot.declarations.size..] == lot_table(lot, limits)
 
   var lines: List<Text> = ["Lot {index + 1}: {lot.brand}, {bale_count(lot.bales.size)}"]
   for declared in lot.declarations { lines.push(declaration_line(declared)) }
@@ -92,6 +123,12 @@ fn near_count(count: Int) -> Text {
 
 fn leftover_lines(bale: Bale, reason: Reason, limits: Limits) -> List<Text> {
   claim every declared in bale.declarations { result.has(declaration_line(declared)) }
+
+  // A heading, the bale's own declarations and its reason, and nothing else.
+  claim result.size == bale.declarations.size + 2
+  claim result[0] == "Leftover: {bale.brand} bale {bale.id}, weight {number(bale.weight)}"
+  claim every at, declared in bale.declarations { result[1 + at] == declaration_line(declared) }
+  claim result[result.size - 1] == "  {reason_text(reason, bale, limits)}"
 
   var lines: List<Text> = ["Leftover: {bale.brand} bale {bale.id}, weight {number(bale.weight)}"]
   for declared in bale.declarations { lines.push(declaration_line(declared)) }
