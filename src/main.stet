@@ -63,6 +63,17 @@ fn read_limits(options: Options) -> Limits {
 }
 
 fn run(options: Options) {
+  // What's printed is the catalog of the bales that were read, for the clerk's limits.
+  claim if succeeds {
+    any read_limits(_) returned limits {
+      any bale_file.read_bales(_, tests, _) returned bales {
+        tests == limits.tests
+          and io.printed()
+            == report.catalog_text(grouping.build_catalog(bales, limits), limits).bytes
+      }
+    }
+  }
+
   limits = read_limits(options)
   input = io.reader_or_stdin(options.file.path()).read_all() catch e {
     fail Failure { exit_code: 2, message: "{e}" }

@@ -1,4 +1,6 @@
 // Writes the catalog as text for people to read.
+part proofs/report
+
 import printf { replace_control_chars }
 import ./catalog { Catalog }
 import ./columns { Alignment, is_row }
@@ -147,18 +149,82 @@ fn summary_lines(catalog: Catalog, limits: Limits) -> List<Text> {
 }
 
 // The file's text came from growers, so it mustn't be able to move the cursor and hide a line.
+fn printed_line(line: Str) -> Text {
+  claim result == replace_control_chars(line) + "\n"
+
+  "{replace_control_chars(line)}\n"
+}
+
 fn paragraph(lines: [Text]) -> Text {
-  lines.map(line => "{replace_control_chars(line)}\n").join("")
+  claim result == lines.map(line => printed_line(line)).join("")
+  claim shows(result, lines)
+
+  printed = lines.map(line => printed_line(line))
+  proof join_has_parts(printed, "")
+  printed.join("")
+}
+
+// The summary, and then one paragraph for each lot and for each leftover.
+fn paragraphs(catalog: Catalog, why: [Reason], limits: Limits) -> List<Text> {
+  proved require why.size == catalog.leftovers.size
+  claim result.size == 1 + catalog.lots.size + catalog.leftovers.size
+  claim result[0] == paragraph(summary_lines(catalog, limits))
+  claim every index, lot in catalog.lots {
+    result[1 + index] == paragraph(lot_lines(lot, index, limits))
+  }
+
+  claim every at, bale in catalog.leftovers {
+    result[1 + catalog.lots.size + at] == paragraph(leftover_lines(bale, why[at], limits))
+  }
+
+  // These carry each paragraph's lines through to the claims of `catalog_text`.
+  claim every index, lot in catalog.lots { shows(result[1 + index], lot_lines(lot, index, limits)) }
+  claim every at, bale in catalog.leftovers {
+    shows(result[1 + catalog.lots.size + at], leftover_lines(bale, why[at], limits))
+  }
+
+  claim every index, lot in catalog.lots { lot_lines(lot, index, limits) returns _ }
+  claim every at, bale in catalog.leftovers { leftover_lines(bale, why[at], limits) returns _ }
+
+  var texts: List<Text> = [paragraph(summary_lines(catalog, limits))]
+  for index, lot in catalog.lots { texts.push(paragraph(lot_lines(lot, index, limits))) }
+  for at, bale in catalog.leftovers { texts.push(paragraph(leftover_lines(bale, why[at], limits))) }
+  texts
 }
 
 pub fn catalog_text(catalog: Catalog, limits: Limits) -> Text {
   proved require catalog.is_finished(limits)
+  claim result == paragraphs(catalog, reasons.explain(catalog, limits), limits).join("\n")
 
-  var paragraphs: List<Text> = [paragraph(summary_lines(catalog, limits))]
-  for index, lot in catalog.lots { paragraphs.push(paragraph(lot_lines(lot, index, limits))) }
-  for at, reason in reasons.explain(catalog, limits) {
-    paragraphs.push(paragraph(leftover_lines(catalog.leftovers[at], reason, limits)))
+  // However the page is put together, a buyer can find every line of each lot and leftover on it.
+  claim every index, lot in catalog.lots { shows(result, lot_lines(lot, index, limits)) }
+  claim every at, bale in catalog.leftovers {
+    shows(result, leftover_lines(bale, reasons.explain(catalog, limits)[at], limits))
   }
 
-  paragraphs.join("\n")
+  // Above all, nothing that a grower declared is left off it.
+  claim every lot in catalog.lots {
+    every bale in lot.bales {
+      every declared in bale.declarations {
+        result.contains(printed_line(declaration_line(declared)))
+      }
+    }
+  }
+
+  claim every bale in catalog.leftovers {
+    every declared in bale.declarations {
+      result.contains(printed_line(declaration_line(declared)))
+    }
+  }
+
+  texts = paragraphs(catalog, reasons.explain(catalog, limits), limits)
+  proof join_has_parts(texts, "\n")
+  prove every index, lot in catalog.lots { shows(texts.join("\n"), lot_lines(lot, index, limits)) }
+  texts.join("\n")
+}
+
+spec fn shows(page: [u8], lines: [Text]) -> Bool {
+  every line in lines {
+    printed_line(line) returns _ and page.contains(printed_line(line))
+  }
 }
