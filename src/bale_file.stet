@@ -71,6 +71,14 @@ fn read_result(text: Str, test: Str) -> Reading? {
 }
 
 fn read_declarations(text: Str) -> List<Text> {
+  claim every part in text.split(';') {
+    unicode.trim(part).is_empty() or result.has(unicode.trim(part))
+  }
+
+  claim every declared in result {
+    not declared.is_empty() and any part in text.split(';') { unicode.trim(part) == declared }
+  }
+
   var declarations = List<Text>()
   for part in text.split(';') {
     declared = unicode.trim(part)
@@ -98,12 +106,16 @@ fn read_bale(reader: csv.Reader, tests: [LabTest]) -> Bale {
 }
 
 fn read_rows(edit reader: csv.Reader, tests: [LabTest], ignored: [Text]) -> List<Bale> {
+  claim if succeeds { result.all_distinct(bale => (bale.brand, bale.id)) }
+
   reader.rename_columns(name => column_key(name))
   check_headings(reader.names, tests, ignored)
 
   // Each farm numbers its own bales, so an id only has to be unique within its brand.
   var bales = List<Bale>(), first_lines = Map<(Text, Text), Int>()
   while reader.next() {
+    invariant every earlier in bales { first_lines.has((earlier.brand, earlier.id)) }
+
     if reader.row.all(text => text.is_blank()) { continue }
     bale = read_bale(reader, tests)
     if first_lines.get((bale.brand, bale.id)) is some(line) {
@@ -119,6 +131,9 @@ fn read_rows(edit reader: csv.Reader, tests: [LabTest], ignored: [Text]) -> List
 
 // Each bale's results are in the order of `tests`. `ignored` names the columns to pass over.
 pub fn read_bales(text: Str, tests: [LabTest], ignored: [Text]) -> List<Bale> {
+  // A brand and an id name one bale, so none can be sold twice under one name.
+  claim if succeeds { result.all_distinct(bale => (bale.brand, bale.id)) }
+
   var reader = csv.named_reader(text, ',') catch e { fail csv_failure(e) }
   read_rows(edit reader, tests, ignored) catch e {
     fail match e {
