@@ -1,7 +1,8 @@
 import random
 import ./lots { Lot }
-import ./samples { Sample, SampleLimits, bale, bales_from, micron_limits }
-import ./wool { Amount }
+import ./report
+import ./samples { Sample, SampleLimits, Slack, bale, bales_from, micron_limits }
+import ./wool { Amount, Reading, Tolerance, Weight }
 
 // Shows each lot's microns, and then the leftovers', as in "18 18.5 | 21 21 / 30".
 fn grouped(bales: [Bale], min_bales: Int, max_bales: Int) -> Text {
@@ -75,6 +76,29 @@ test "no leftover could have joined a lot in its pool" (
       expect Lot.of(lot.bales + [leftover], limits) is none
     }
   }
+}
+
+// The proofs leave the search's overflow checks to run time, so this tries the whole range.
+test "any numbers and any limits give a catalog" (
+  rows: List<(Reading?, Weight)>,
+  tolerance: Tolerance,
+  min_bales: Slack,
+  has_no_maximum: Bool,
+) {
+  bales = rows.map(((micron, weight)) => bale(micron, weight))
+  max_bales = if has_no_maximum { Int.max_value() } else { 4 }
+  limits = micron_limits(1 + min_bales, max_bales, tolerance)
+  text = report.catalog_text(build_catalog(bales, limits), limits)
+  expect text.starts_with("{bales.size.with_noun("bale")}: ")
+}
+
+test "the search doesn't overflow on the largest numbers" {
+  bales = List.filled_by(
+    200,
+    at => bale(if at % 2 == 0 { 1_000_000 } else { -1_000_000 }, weight: 1_000_000),
+  )
+  expect build_catalog(bales, micron_limits(200, 200, tolerance: 1_000_000)).lots.size == 1
+  expect build_catalog(bales, micron_limits(Int.max_value(), Int.max_value())).lots.is_empty()
 }
 
 // The most bales that any grouping could place, found by trying every subset.

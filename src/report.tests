@@ -65,6 +65,23 @@ test "each reason is put in words" {
   expect worded(:no_lot_found).starts_with("A lot needs 4 bales, and no such group")
 }
 
+test "a reason names the right tests, and the right kind of bale" {
+  var limits = micron_limits(3, 6)
+  limits.tests.push(LabTest { name: "strength", tolerance: 4.5 })
+  declared = Bale { ..bale(0, declared: "twine"), results: [18, 40] }
+  expect reason_text(:untested([0, 1]), declared, limits)
+    == "It has no result for micron, strength."
+  expect reason_text(:too_few_near(1, 2), declared, limits)
+    == "Its strength of 40 is too far from its brand's other declared and fully tested bales. "
+      + "A lot needs 3 bales, and only 1 is near enough to join it."
+  expect reason_text(:upsets_nearest_lot(0, 1, "3"), declared, limits)
+    == "If it joined lot 1, the nearest, bale 3 would be more than 4.5 from the average strength. "
+      + "No new lot was found for it."
+  expect reason_text(:no_lot_found, declared, limits)
+    == "A lot needs 3 bales, and no such group of its brand's declared bales was found with every "
+      + "bale within tolerance of the average."
+}
+
 test "a result isn't called far from a bale that has the same one but lacks another" {
   var limits = micron_limits(2, 4)
   limits.tests.push(LabTest { name: "strength", tolerance: 4 })

@@ -36,12 +36,13 @@ pub fn bales_from(samples: [Sample]) -> List<Bale> {
     sample = samples[at]
     micron: Reading = Amount.units(18_000 + 500 * sample.micron)
     strength: Reading = Amount.units(1000 * sample.strength - 2000)
+    faults: List<Text> = ["fault {sample.weight}", "stain {sample.micron}"]
     Bale {
       id: "{at}",
       brand: if sample.is_other_brand == 5 { "B" } else { "A" },
       weight: Amount.units(50_000 * (sample.weight + 1)),
       results: [micron, if sample.is_untested == 5 { none } else { strength }],
-      declarations: if sample.is_declared == 5 { ["fault {sample.weight}"] } else { [] },
+      declarations: if sample.is_declared == 5 { faults.first_items(1 + at % 2) } else { [] },
     }
   })
 }

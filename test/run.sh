@@ -33,5 +33,10 @@ expect_text err 'no column called "yield"'
 expect_exit 2 "$PROGRAM" missing --min-bales 2 --max-bales 4 -t micron=1
 expect_text err 'no such file or folder'
 
+if [ -w /dev/full ]; then
+  expect_exit 3 sh -c '"$PROGRAM" bales.csv --min-bales 2 --max-bales 4 -t micron=1 > /dev/full'
+  expect_text err 'the catalog is incomplete'
+fi
+
 expect_exit 0 "$PROGRAM" --help
 expect_text out usage
