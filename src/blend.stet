@@ -21,8 +21,6 @@ spec fn Spread.is_within(self, weight: Int) -> Bool {
 proof fn extremes_decide(spread: Spread, bales: [Bale], test: Int) {
   require spread.sums_up(bales, test)
   claim spread.is_within(weight_of(bales)) == all_within(bales, test, spread.tolerance)
-
-  prove weight_of(bales) >= 0
 }
 
 fn Spread.including(self, bale: Bale, test: Int) -> Spread {
@@ -92,8 +90,6 @@ pub fn Blend.is_within_tolerance(self) -> Bool {
 
   prove every test, spread in @spreads {
     spread.is_within(@weight) == all_within(@bales, test, spread.tolerance)
-  } by {
-    extremes_decide(spread, @bales, test)
   }
 
   @spreads.all(spread => spread.is_within_tolerance(@weight))

@@ -64,7 +64,6 @@ fn row_text(cells: [Text], padding: [Size]) -> Text {
     line.add(" ".repeat(2 + padding[at]))
     line.add(cell)
     prove line.bytes[..before.size] == before.bytes
-    prove line.bytes[before.size..] == repeated_byte(' ', 2 + padding[at]) + cell.bytes
   }
 
   line

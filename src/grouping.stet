@@ -20,11 +20,7 @@ fn Search.draft(self, members: [Size]) -> Draft {
   claim result.members == members and is_blend_of(result.blend, members, @bales, @limits)
 
   var blend = Blend.new(@bales[members[0]], @limits)
-  for done, member in members[1..] {
-    invariant blend.bales == bales_at(@bales, members[..done + 1]) and blend.limits == @limits
-
-    blend.add(@bales[member])
-  }
+  for member in members[1..] { blend.add(@bales[member]) }
 
   Draft { members, blend }
 }
@@ -34,7 +30,6 @@ fn Search.add_lot(edit self, members: [Size]) {
   claim @is_sound() and @bales == old @bales and @limits == old @limits
 
   for done, member in members {
-    invariant @lot_of.size == @bales.size
     invariant every at in 0..@bales.size {
       @lot_of[at] == if members[..done].has(at) { some(@drafts.size) } else { (old @lot_of)[at] }
     }
@@ -51,9 +46,6 @@ fn Search.neighbors(self, seed: Size, blend: Blend) -> List<Size> {
 
   var found = List<Size>()
   for at, bale in @bales {
-    invariant (every other in found { other < at and other != seed })
-      and found.all_distinct(other => other)
-
     if at != seed and blend.can_reach(bale) { found.push(at) }
   }
 
@@ -76,6 +68,8 @@ fn Search.largest_lot_from(self, seed: Size) -> List<Size>? {
     invariant every at in candidates { @is_free(at) and not members.has(at) }
     invariant every at in members { @is_free(at) }
     invariant 1 <= lot_size <= members.size <= @limits.max_bales
+
+    // The group may be out of tolerance, but the part of it that will be kept isn't.
     invariant all_within_limits(bales_at(@bales, members[..lot_size]), @limits)
 
     if members.size + candidates.size < @limits.min_bales { return none }
@@ -97,8 +91,6 @@ fn Search.make_lots(edit self) {
   claim @is_sound() and @bales == old @bales and @limits == old @limits
 
   for seed in 0..@bales.size {
-    invariant @is_sound() and @bales == old @bales and @limits == old @limits
-
     if @lot_of[seed] is none and @largest_lot_from(seed) is some(members) { @add_lot(members) }
   }
 }
@@ -151,7 +143,6 @@ fn Search.can_spare(self, at: Size, taken: [Size]) -> Bool {
   index = @lot_of[at] else return true
   rest = @drafts[index].members.filter(member => member != at and not taken.has(member))
   prove rest == left_after(@drafts[index].members, taken + [at])
-  prove are_positions_in(rest, @bales)
   rest.size >= @limits.min_bales and @draft(rest).blend.is_within_tolerance()
 }
 
@@ -181,6 +172,8 @@ fn Search.borrowed_lot_from(self, seed: Size) -> List<Size>? {
   while members.size < @limits.min_bales or not blend.is_within_tolerance() {
     invariant is_blend_of(blend, members, @bales, @limits) and are_positions_in(candidates, @bales)
     invariant every at in candidates { not members.has(at) }
+
+    // Every lot can spare all that has been taken from it so far.
     invariant members.size <= @limits.max_bales and @could_lose(members)
 
     if members.size == @limits.max_bales { return none }
@@ -237,11 +230,8 @@ fn Search.place_leftovers(edit self) {
   }
 
   loop {
-    invariant @is_sound() and @bales == old @bales and @limits == old @limits
-
     var has_placed = false
     for at in 0..@bales.size {
-      invariant @is_sound() and @bales == old @bales and @limits == old @limits
       invariant has_placed or every done in 0..at {
         if @is_free(done) { @has_no_place_for(done) }
       }
@@ -271,10 +261,6 @@ fn lots_in_pool(take bales: List<Bale>, limits: Limits) -> List<List<Size>> {
   found = search.drafts.map(draft => draft.members)
   prove every at, lot in search.lot_of {
     if lot is some(index) { found[index].has(at) }
-  }
-
-  prove every at, bale in search.bales {
-    if search.is_free(at) { fits_none(bale, found, search.bales, limits) }
   }
 
   found
@@ -336,9 +322,7 @@ fn pools_of(bales: [Bale], limits: Limits) -> Map<Pool, List<Size>> {
     if bale.is_fully_tested(limits) { tested.push(at) }
   }
 
-  spec unsorted = tested
   tested.sort_by(at => search_order(bales[at], limits))
-  proof permutation_distinct(tested, unsorted, at => at)
   prove are_positions_in(tested, bales)
   prove every at, bale in bales { tested.has(at) == has_every_result(bale, limits) }
   pools = tested.group_by(at => bales[at].pool())
@@ -385,11 +369,11 @@ fn plan_lots(bales: [Bale], limits: Limits) -> Plan {
   found = find_lots(bales, limits)
   var lot_of = List<Size?>.filled(bales.size, none)
   for index, members in found {
+    // No bale is in two lots, so no entry is ever overwritten.
     invariant lot_of.size == bales.size and indexes(lot_of, found[..index])
 
     spec before = lot_of
     for done, member in members {
-      invariant lot_of.size == bales.size
       invariant every at in 0..bales.size {
         lot_of[at] == if members[..done].has(at) { some(index) } else { before[at] }
       }

@@ -77,11 +77,7 @@ fn Average.of(bales: [Bale], test: Int) -> Average {
   claim result.weight == weight_of(bales) and result.weighted_sum == weighted_sum_of(bales, test)
 
   var weighted_sum: i128 = 0, weight: i128 = 0
-  for at, bale in bales {
-    invariant weight == weight_of(bales[..at])
-      and weighted_sum == weighted_sum_of(bales[..at], test)
-
-    proof totals_are_bounded(bales[..at], test)
+  for bale in bales {
     weight += bale.weight.units
     weighted_sum += bale.weight.units * bale.reading(test).units
   }

@@ -75,15 +75,11 @@ pub proof fn no_grouping_could_place(
 
   if is_valid_lot(group, limits) {
     peers = peers_of(bale, bales, limits)
-    prove is_drawn_from(group, peers)
     prove every other in group { are_near_on_all_tests(bale, other, limits) } by {
       lot_is_near(bale, other, group, limits)
     }
 
     count_covers(group, peers, peer => are_near_on_all_tests(bale, peer, limits))
-    if reason is :too_few_near(test, _) {
-      count_covers(group, peers, peer => are_near(bale, peer, test, limits))
-    }
   }
 }
 
@@ -242,7 +238,6 @@ fn reason_for(bale: Bale, peers: Peers, catalog: Catalog, limits: Limits) -> Rea
   claim never panics
   claim result.is_true_of(bale, catalog, limits)
 
-  prove peers.bales == peers_of(bale, catalog.bales(), limits)
   if why_no_lot_is_possible(bale, peers.bales, limits) is some(reason) { return reason }
   nearest = peers.lots.min_by(index => distance(bale, catalog.lots[index], limits))
     else return :no_lot_found

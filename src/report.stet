@@ -1,6 +1,4 @@
 // Writes the catalog as text for people to read.
-part proofs/report
-
 import printf { replace_control_chars }
 import ./catalog { Catalog }
 import ./columns { Alignment, is_row }
@@ -160,7 +158,6 @@ fn paragraph(lines: [Text]) -> Text {
   claim shows(result, lines)
 
   printed = lines.map(line => printed_line(line))
-  proof join_has_parts(printed, "")
   printed.join("")
 }
 
@@ -218,7 +215,6 @@ pub fn catalog_text(catalog: Catalog, limits: Limits) -> Text {
   }
 
   texts = paragraphs(catalog, reasons.explain(catalog, limits), limits)
-  proof join_has_parts(texts, "\n")
   prove every index, lot in catalog.lots { shows(texts.join("\n"), lot_lines(lot, index, limits)) }
   texts.join("\n")
 }
@@ -227,4 +223,9 @@ spec fn shows(page: [u8], lines: [Text]) -> Bool {
   every line in lines {
     printed_line(line) returns _ and page.contains(printed_line(line))
   }
+}
+
+proof fn part_shows(page: [u8], part: [u8], lines: [Text]) {
+  about shows(page, lines), shows(part, lines)
+  claim if page.contains(part) and shows(part, lines) { shows(page, lines) }
 }

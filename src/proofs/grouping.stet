@@ -106,20 +106,12 @@ spec fn indexes(lot_of: [Size?], groups: [List<Size>]) -> Bool {
     }
 }
 
-proof fn counted_once(positions: [Int], at: Int) {
-  require positions.all_distinct(other => other)
-  claim positions.count_of(at) == Int(positions.has(at))
-}
-
 proof fn same_bales(a: [Int], b: [Int], bales: [Bale]) {
   require a.all_distinct(at => at), b.all_distinct(at => at)
   require every at in a { 0 <= at < bales.size and b.has(at) }, every at in b { a.has(at) }
   claim is_permutation(a.map(at => bales[at]), b.map(at => bales[at]))
 
-  prove every at in a + b { a.count_of(at) == b.count_of(at) } by {
-    counted_once(a, at)
-    counted_once(b, at)
-  }
+  prove every at in a + b { a.count_of(at) == b.count_of(at) }
 
   permutation_map(a, b, at => bales[at])
 }
@@ -128,14 +120,8 @@ proof fn order_is_ignored(a: [Bale], b: [Bale], limits: Limits) {
   require is_permutation(a, b)
   claim if is_valid_lot(a, limits) { is_valid_lot(b, limits) }
 
-  permutation_size(a, b)
-  permutation_has_same_items(a, b)
   prove weight_of(a) == weight_of(b)
-  prove every test in 0..limits.tests.size {
-    weighted_sum_of(a, test) == weighted_sum_of(b, test)
-  } by {
-    permutation_sum(a, b, bale => bale.weight.units * result_of(bale, test))
-  }
+  prove every test in 0..limits.tests.size { weighted_sum_of(a, test) == weighted_sum_of(b, test) }
 }
 
 // A plan gives each lot its bales in the file's order, and not the search's. That changes nothing.
@@ -162,7 +148,6 @@ proof fn plan_is_as_grouped(lot_of: [Size?], groups: [List<Size>], bales: [Bale]
     order_is_ignored(bales_at(bales, members), bales_in(index, lot_of, bales), limits)
   }
 
-  prove every bale in bales_in(none, lot_of, bales) { fits_none(bale, groups, bales, limits) }
   prove every bale in bales_in(none, lot_of, bales) {
     every index, members in groups {
       not is_valid_lot(bales_in(index, lot_of, bales) + [bale], limits)

@@ -37,8 +37,6 @@ proof fn lot_is_in_one_pool(lot: Lot, limits: Limits) {
 proof fn lot_is_near(a: Bale, b: Bale, group: [Bale], limits: Limits) {
   require is_valid_lot(group, limits), group.has(a), group.has(b)
   claim are_near_on_all_tests(a, b, limits)
-
-  prove weight_of(group) > 0
 }
 
 proof fn count_covers(group: [Bale], bales: [Bale], passes: fn(Bale) -> Bool) {
