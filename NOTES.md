@@ -16,11 +16,11 @@
 5. A lot holds one brand only, and a clean bale never shares one with a declared bale.
 6. No lot is smaller or larger than the clerk's limits.
 7. Every leftover comes with a reason, and the reason is true.
+8. No leftover could simply be added to a lot of its brand and kind (declared or not).
 
 ## Other rules that a user would notice
 - Only a blank cell means that nothing was declared. `none` or `nil` is printed as a declaration.
 - Declared bales of one brand may share a lot even if they declare different things.
-- No leftover could simply be added to a lot of its brand and kind (declared or not).
 - A leftover's reason speaks of one lot at most: the one whose averages are nearest to its results.
   That's measured in tolerances, on the test where it's furthest. A test with a tolerance of 0 comes
   before the others, and is measured in its own unit.

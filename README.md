@@ -62,17 +62,40 @@ A million bales, at 100 to a brand, take about 6 s and 600 MB. Time grows with t
 brand's size, so 50,000 of one brand take 9 s. A minimum of hundreds of bales a lot can take minutes.
 
 ## What's proved, and what isn't
-**Proved,** of any catalog that's built from the bales that were read:
-- Each bale is in exactly one lot, or among the leftovers.
-- A lot carries every declaration on its bales. The lines that are made for a lot or a leftover
-  include one for each of its declarations.
-- A lot's average is the average by weight, to the nearest thousandth.
+The proofs start from the bales and the limits that were read, and end at the text that's printed.
+They hold for any run that prints its catalog to the end, and take the library's sort on trust.
 
-**Checked on every run,** by a check that's proved to accept exactly the valid lots: each lot has one
-brand and a size within the limits, and each of its bales has every result, within tolerance of both
-the exact average and the rounded one. If the search proposed any other lot, the program would stop
-and print no catalog.
+**Proved of the lots:**
+- Each bale is in exactly one lot, or among the leftovers. No two have the same brand and id.
+- A lot has one brand and a size within the limits. Its bales are all declared or all clean.
+- Each of its bales has every result, within tolerance of both the exact average by weight and the
+  one that's shown, which is that average to the nearest thousandth.
+- A lot carries every declaration on its bales, once, and no other.
+- The search proposes only such lots, and leaves over no bale that could simply be added to one. The
+  program still checks both as it runs, and those two checks are proved never to stop it.
 
-**Only tested:** reading the file and the options; laying out and printing the catalog; that the
-search proposes only valid lots, keeps declared bales apart and leaves few bales over; and that the
-leftovers' reasons are true. test/audit.sh checks a printed catalog of 100,000 bales against its input.
+**Proved of the reasons:**
+- The facts behind each one are true: which results are missing, how many bales there are or are
+  near, that a lot would suit the bale but is full, which bale would be out of tolerance, or that
+  its brand has no lot of its kind. Putting those facts in words is only tested, and so is that the
+  lot which is named is the nearest.
+- If a result is missing, or too few bales are there or are near, no grouping could place the bale.
+
+**Proved of the page:**
+- What's printed is the summary, and then one paragraph for each lot and each leftover.
+- A lot's paragraph is its number, brand and size, its declarations, and a table. That has the
+  headings, one row for each bale with its own weight, results and declarations, and a row with the
+  lot's weight and averages. A leftover's is its brand, id and weight, its declarations and its
+  reason.
+- So every declaration on every bale is printed, with any control characters replaced.
+- How a number is spelled, how the columns line up and what the summary says are only tested.
+
+**Checked at run time:** the search and the printing keep their tests for overflow and for an index
+that's out of range. If one failed, the program would stop and print no catalog. None has in tests,
+which include the largest numbers allowed. Nothing proves that the search ends, or how soon.
+
+**Also only tested:** that the search leaves few bales over, the exit codes, and reading the options
+and the file. Splitting a cell of declarations is proved to lose none and add none, but not that
+each row becomes a bale with the right cells. test/audit.sh checks a printed catalog of 100,000
+bales against its input, with none of the program's code: each row, average and declaration, and
+each reason's truth.

@@ -273,7 +273,7 @@ fn search_order(bale: Bale, limits: Limits) -> (Text, Bool, List<Int>, Int, Text
   (bale.brand, bale.pool().is_declared, readings, bale.weight.units, bale.id)
 }
 
-// The same for the pool that's at these positions among all the bales.
+// Searches the pool that's at these positions, and returns its lots as positions in `bales`.
 fn lots_among(pool: [Size], bales: [Bale], limits: Limits) -> List<List<Size>> {
   proved require are_positions_in(pool, bales)
   proved require every at in pool {

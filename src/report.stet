@@ -20,6 +20,7 @@ fn heading_cells(lot: Lot, limits: Limits) -> List<Text> {
   claim result.size == 2 + limits.tests.size + Int(lot.declarations.size > 0)
   claim result[0] == "bale" and result[1] == "weight"
   claim every at, test in limits.tests { result[2 + at] == test.name }
+  claim if lot.declarations.size > 0 { result[result.size - 1] == "declarations" }
 
   var cells: List<Text> = ["bale", "weight"]
   for test in limits.tests { cells.push(test.name) }
