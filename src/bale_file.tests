@@ -42,6 +42,20 @@ test "a bale needs an id and a brand, and can't be entered twice" {
   expect refusal("{header}1,A,100,18,\n\n1, A,120,19,\n") == "4: A bale 1 is already on line 2"
 }
 
+test "a bale can't be entered twice in spellings that look the same" {
+  again = each(
+    "1,MA\u{304}ORI HILL",         // The macron is a character of its own.
+    "1,M\u{100}ORI\u{a0}HILL",     // The space is a no-break one.
+    "1\u{200b},M\u{100}ORI HILL",  // The id ends in a space of no width.
+  )
+  expect refusal("{header}1,M\u{100}ORI HILL,100,18,\n{again},100,18,\n")
+    == "3: M\u{100}ORI HILL bale 1 is already on line 2"
+}
+
+test "a cell that looks blank declares nothing" {
+  expect read_text("{header}1,A,100,18,\u{200b}\n") == [bale(18)]
+}
+
 test "a bad weight is refused" {
   weight = each("0", "-5", "1000000.001", "100.0005", "190kg", "99999999999999999999")
   expect read_text("{header}1,A,{weight},18,\n") fails InvalidFile {
