@@ -97,6 +97,34 @@ test "bales that are written out read back the same" (samples: List<Sample>) {
   expect read_bales(text, tests, []) == bales
 }
 
+// A soft hyphen, a space and two joiners of no width, a direction mark, a variation selector and a
+// byte-order mark.
+const unseen_chars = "\u{ad}\u{200b}\u{200d}\u{2060}\u{200e}\u{fe0f}\u{feff}"
+
+// Returns text that looks the same. Each mark is a position, and which unseen character goes there.
+fn respelled(text: Str, is_decomposed: Bool, space: Str, marks: [(u8, u8)]) -> Text {
+  spaced = text.replace(" ", space)
+  var chars = (if is_decomposed { unicode.nfd(spaced) } else { spaced }).char_list()
+  unseen = unseen_chars.char_list()
+  for (position, which) in marks {
+    chars.insert(Int(position) % (chars.size + 1), unseen[Int(which) % unseen.size])
+  }
+
+  chars.map(char => "{char}").join("")
+}
+
+test "files that look the same hold the same bales" (is_decomposed: Bool, marks: List<(u8, u8)>) {
+  text = "bale,brand,weight,fiber µm,declarations\n"
+    + "É 1,MĀORI HILL,190.5,18,dark fibers;piqûre\n"
+    + "É 2,MĀORI HILL,100,,"
+  space = each(" ", "\u{a0}", "\u{202f}")
+  tests = [LabTest { name: "fiber µm", tolerance: 1 }]
+  expect read_bales(respelled(text, is_decomposed, space, marks), tests, []) == [
+    bale(18, weight: 190.5, brand: "MĀORI HILL", declared: "dark fibers;piqûre", id: "É 1"),
+    bale(none, brand: "MĀORI HILL", id: "É 2"),
+  ]
+}
+
 test "a damaged file is read or refused, and never crashes" (position: u16, new_byte: u8?) {
   var input = copy "{header}1,A,190.5,18,\"twine; wire\"\n2,A,100,,\n".bytes
   index = Int(position) % input.size
