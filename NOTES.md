@@ -29,7 +29,9 @@
 - Lots are numbered by brand, with clean lots before declared ones. The order of the file's rows
   doesn't change them, but the order of the `-t` options may. Leftovers are in the file's order.
 - Headings are matched in any case, spaces around a cell are dropped, and blank rows are skipped.
+- A cell or a heading is read as it looks. Invisible characters are dropped, any run of spaces or
+  tabs is one plain space, and an accented letter is the same however it's stored.
 - The first mistake refuses the whole file: a missing or unexplained column, a blank id, brand or
   weight, a bad number, a repeated bale, or a line break in a cell. No number is rounded on reading.
 - A weight is above 0. A result may be negative, and a tolerance may be 0. There's at least one test.
-- Control characters from the file are printed as U+FFFD.
+- Other control characters from the file are printed as U+FFFD.

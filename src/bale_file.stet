@@ -36,8 +36,21 @@ pub fn Problem.message(self) -> Text {
   }
 }
 
-// Headings are matched without regard to case, or to spaces around them.
-pub fn column_key(name: Str) -> Text { unicode.name_key(name) }
+// Gives one spelling to texts that a clerk can't tell apart, as when a name is typed on one row and
+// pasted on another. Otherwise a bale could be entered twice, or a farm split into two brands.
+fn as_seen(text: Str) -> Text {
+  var visible = ""
+  for char in text.chars {
+    if not unicode.is_default_ignorable(char) { visible.push_char(char) }
+  }
+
+  unicode.nfc(unicode.words(visible).join(" "))
+}
+
+fn looks_blank(text: Str) -> Bool { as_seen(text).is_empty() }
+
+// Headings are also matched without regard to case.
+pub fn column_key(name: Str) -> Text { unicode.name_key(as_seen(name)) }
 
 fn check_headings(headings: [Text], tests: [LabTest], ignored: [Text]) {
   needed = fixed_columns + tests.map(test => column_key(test.name))
@@ -51,8 +64,8 @@ fn check_headings(headings: [Text], tests: [LabTest], ignored: [Text]) {
   }
 }
 
-fn cell(reader: csv.Reader, column: Str) -> Str {
-  unicode.trim(reader.get(column) else panic("the headings were checked"))
+fn cell(reader: csv.Reader, column: Str) -> Text {
+  as_seen(reader.get(column) else panic("the headings were checked"))
 }
 
 fn required_cell(reader: csv.Reader, column: Str) -> Text {
@@ -92,7 +105,7 @@ fn read_bale(reader: csv.Reader, tests: [LabTest]) -> Bale {
   for at, text in reader.row {
     // A stray quote would otherwise swallow the bales on the lines below it.
     if text.has('\n') or text.has('\r') { fail Problem.line_break_in_cell }
-    if reader.names[at].is_empty() and not text.is_blank() { fail Problem.cell_without_heading }
+    if reader.names[at].is_empty() and not looks_blank(text) { fail Problem.cell_without_heading }
   }
 
   weight = required_cell(reader, "weight")
@@ -116,7 +129,7 @@ fn read_rows(edit reader: csv.Reader, tests: [LabTest], ignored: [Text]) -> List
   while reader.next() {
     invariant every earlier in bales { first_lines.has((earlier.brand, earlier.id)) }
 
-    if reader.row.all(text => text.is_blank()) { continue }
+    if reader.row.all(text => looks_blank(text)) { continue }
     bale = read_bale(reader, tests)
     if first_lines.get((bale.brand, bale.id)) is some(line) {
       fail Problem.repeated_bale(bale.brand, bale.id, line)
