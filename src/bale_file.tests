@@ -21,6 +21,20 @@ test "a spreadsheet's export is read, whatever the order and case of its columns
   expect read_text(header).is_empty()
 }
 
+test "a blank row is skipped, whatever its length and wherever it is" {
+  text = each(
+    ",,,,\n{header}1,A,100,18,\n",  // A spreadsheet whose first row is empty.
+    "{header}1,A,100,18,\n \n",
+    "{header},,\n1,A,100,18,\n",
+  )
+  expect read_text(text) == [bale(18)]
+}
+
+test "spaces around a quoted cell are dropped" {
+  expect read_text("{header}1, A, 100, 18, \"twine, blue\" \n")
+    == [bale(18, declared: "twine, blue")]
+}
+
 test "every column has to be accounted for" {
   expect refusal("") == `1: there's no column called "bale"`
   expect refusal("bale,brand,weight,micron,faults\n")
