@@ -1,4 +1,4 @@
-import ./samples { Sample, bale, bales_from, micron_limits }
+import ./samples { Sample, Slack, Step, bale, bales_from, micron_limits }
 
 const header = "bale,brand,weight,micron,declarations\n"
 
@@ -109,6 +109,37 @@ test "bales that are written out read back the same" (samples: List<Sample>) {
 
   tests = [LabTest { name: "micron", tolerance: 1 }, LabTest { name: "strength", tolerance: 1 }]
   expect read_bales(text, tests, []) == bales
+}
+
+// How one row is written. It has a blank row of `blank_cells` above it, if that's given.
+data Layout { blank_cells: Step?, is_quoted: Bool, spaces_before: Slack, spaces_after: Slack }
+
+fn laid_out(row: Str, layout: Layout) -> Text {
+  quote = if layout.is_quoted { "\"" } else { "" }
+  written = row.split(',').map(text => {
+    " ".repeat(layout.spaces_before) + "{quote}{text}{quote}" + " ".repeat(layout.spaces_after)
+  })
+
+  "{written.join(",")}\n"
+}
+
+test "blank rows, quotes and spaces change neither the bales nor a mistake's line" (
+  layouts: [Layout; 4],
+  has_mark: Bool,
+) {
+  rows = [header.trim(), "1,A,100,18,twine", "2,A,100,,", "2,A,100,19,"]
+  var text = if has_mark { "\u{feff}" } else { "" }, lines = List<Int>()
+  for at, layout in layouts {
+    if layout.blank_cells is some(count) { text.add(laid_out(",".repeat(count), layout)) }
+    if at == 3 {
+      expect read_text(text) == [bale(18, declared: "twine"), bale(none, id: "2")]
+    }
+
+    text.add(laid_out(rows[at], layout))
+    lines.push(text.count("\n"))
+  }
+
+  expect refusal(text) == "{lines[3]}: A bale 2 is already on line {lines[2]}"
 }
 
 // A soft hyphen, a space and two joiners of no width, a direction mark, a variation selector and a
