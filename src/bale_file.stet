@@ -53,23 +53,29 @@ fn looks_blank(text: Str) -> Bool { as_seen(text).is_empty() }
 pub fn column_key(name: Str) -> Text { unicode.name_key(as_seen(name)) }
 
 fn check_headings(headings: [Text], tests: [LabTest], ignored: [Text]) {
+  named = headings.filter(name => not name.is_empty())
+  if Set.of(named).size < named.size { fail Problem.not_csv(:duplicate_column) }
+
   needed = fixed_columns + tests.map(test => column_key(test.name))
   for name in needed {
     if not headings.has(name) { fail Problem.missing_column(name) }
   }
 
-  for name in headings {
+  for name in named {
     is_known = needed.has(name) or ignored.any(other => column_key(other) == name)
-    if not (is_known or name.is_empty()) { fail Problem.unknown_column(name) }
+    if not is_known { fail Problem.unknown_column(name) }
   }
 }
 
-fn cell(reader: csv.Reader, column: Str) -> Text {
-  as_seen(reader.get(column) else panic("the headings were checked"))
+// The headings are column keys.
+data Row { headings: [Text], cells: [Text] }
+
+fn Row.cell(self, column: Str) -> Text {
+  as_seen(@cells[@headings.find(column) else panic("the headings were checked")])
 }
 
-fn required_cell(reader: csv.Reader, column: Str) -> Text {
-  text = cell(reader, column)
+fn Row.required_cell(self, column: Str) -> Text {
+  text = @cell(column)
   if text.is_empty() { fail Problem.blank(column) }
   text
 }
@@ -101,36 +107,50 @@ fn read_declarations(text: Str) -> List<Text> {
   declarations
 }
 
-fn read_bale(reader: csv.Reader, tests: [LabTest]) -> Bale {
-  for at, text in reader.row {
+fn read_bale(row: Row, tests: [LabTest]) -> Bale {
+  if row.cells.size != row.headings.size { fail Problem.not_csv(:wrong_cell_count) }
+  for at, text in row.cells {
     // A stray quote would otherwise swallow the bales on the lines below it.
     if text.has('\n') or text.has('\r') { fail Problem.line_break_in_cell }
-    if reader.names[at].is_empty() and not looks_blank(text) { fail Problem.cell_without_heading }
+    if row.headings[at].is_empty() and not looks_blank(text) { fail Problem.cell_without_heading }
   }
 
-  weight = required_cell(reader, "weight")
+  weight = row.required_cell("weight")
   Bale {
-    id: required_cell(reader, "bale"),
-    brand: required_cell(reader, "brand"),
+    id: row.required_cell("bale"),
+    brand: row.required_cell("brand"),
     weight: read_weight(weight) else fail Problem.bad_weight(weight),
-    results: tests.map(test => read_result(cell(reader, column_key(test.name)), test.name)),
-    declarations: read_declarations(cell(reader, "declarations")),
+    results: tests.map(test => read_result(row.cell(column_key(test.name)), test.name)),
+    declarations: read_declarations(row.cell("declarations")),
   }
+}
+
+// Moves to the next row that isn't blank. Returns false if there's none.
+fn next_row(edit reader: csv.Reader) -> Bool {
+  while reader.next() {
+    if not reader.row.all(text => looks_blank(text)) { return true }
+  }
+
+  false
 }
 
 fn read_rows(edit reader: csv.Reader, tests: [LabTest], ignored: [Text]) -> List<Bale> {
   claim if succeeds { result.all_distinct(bale => (bale.brand, bale.id)) }
 
-  reader.rename_columns(name => column_key(name))
-  check_headings(reader.names, tests, ignored)
+  headings: List<Text> = if next_row(edit reader) {
+    reader.row.map(name => column_key(name))
+  } else {
+    []
+  }
+
+  check_headings(headings, tests, ignored)
 
   // Each farm numbers its own bales, so an id only has to be unique within its brand.
   var bales = List<Bale>(), first_lines = Map<(Text, Text), Int>()
-  while reader.next() {
+  while next_row(edit reader) {
     invariant every earlier in bales { first_lines.has((earlier.brand, earlier.id)) }
 
-    if reader.row.all(text => looks_blank(text)) { continue }
-    bale = read_bale(reader, tests)
+    bale = read_bale(Row { headings, cells: reader.row }, tests)
     if first_lines.get((bale.brand, bale.id)) is some(line) {
       fail Problem.repeated_bale(bale.brand, bale.id, line)
     }
@@ -147,15 +167,13 @@ pub fn read_bales(text: Str, tests: [LabTest], ignored: [Text]) -> List<Bale> {
   // A brand and an id name one bale, so none can be sold twice under one name.
   claim if succeeds { result.all_distinct(bale => (bale.brand, bale.id)) }
 
-  var reader = csv.named_reader(text, ',') catch e { fail csv_failure(e) }
+  // A `named_reader` would take a blank row for the headings, and refuse one of another length.
+  strict = csv.repair(text, ',', csv.Leniency { trim_around_quotes: true })
+  var reader = csv.reader(strict, ',')
   read_rows(edit reader, tests, ignored) catch e {
     fail match e {
-      csv.ParseError(error) => csv_failure(error)
+      csv.ParseError(error) => InvalidFile { line: error.line, problem: :not_csv(error.kind) }
       Problem(problem) => InvalidFile { line: reader.line, problem }
     }
   }
-}
-
-fn csv_failure(error: csv.ParseError) -> InvalidFile {
-  InvalidFile { line: error.line, problem: :not_csv(error.kind) }
 }

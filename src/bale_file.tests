@@ -86,11 +86,17 @@ test "a bad result is refused, and never rounded" {
   }
 }
 
-test "a stray quote or comma can't swallow a bale or a declaration" {
-  expect read_text("{header}1,A,100,18,\"twine\n2,A,100,18,wire 6\"\n") fails InvalidFile {
+test "a row that's cut short is refused" {
+  expect read_text("{header}1,A,100,18") fails InvalidFile {
     line: 2,
-    problem: :line_break_in_cell,
+    problem: :not_csv(:wrong_cell_count),
   }
+}
+
+test "a stray quote or comma can't swallow a bale or a declaration" {
+  expect read_text(
+    "{header}1,A,100,18,{each("", " ")}\"twine\n2,A,100,18,wire 6\"\n"
+  ) fails InvalidFile { line: 2, problem: :line_break_in_cell }
 
   expect read_text("{header}1,A,100,18,twine,dark fibers\n") fails InvalidFile {
     line: 2,
