@@ -33,3 +33,14 @@ expect_quick() {
 clip 5000 0.05 > clip.csv
 expect_quick 30 9999
 grep -q '^5,000 bales: 4,990 in 1 lot, 10 left over$' catalog
+
+# Even, ordinary and mixed clips, in small and large lots, with no slack in their size or a lot of it.
+for spread in 0.05 0.75 2; do
+  clip 5000 "$spread" > clip.csv
+  for min in 4 25 75; do
+    for max in "$min" 9999; do
+      expect_quick "$min" "$max"
+      grep -q '^5,000 bales: ' catalog
+    done
+  done
+done
