@@ -59,7 +59,9 @@ It doesn't try every grouping, so a better one may exist. On small test clips it
 many bales as the best one does.
 
 A million bales, at 100 to a brand, take about 6 s and 600 MB. Time grows with the square of a
-brand's size, so 50,000 of one brand take 9 s. A minimum of hundreds of bales a lot can take minutes.
+brand's size, so 50,000 of one brand take from 10 s to a minute, and longest if they're all alike.
+It also grows with the minimum. For 5,000 of one brand, a minimum of 100 takes up to 10 s, one of 200
+up to 35 s, and one of 500 about two minutes.
 
 ## What's proved, and what isn't
 The proofs start from the bales and the limits that were read, and end at the text that's printed.

@@ -120,6 +120,30 @@ pub fn Blend.can_reach(self, bale: Bale) -> Bool {
   true
 }
 
+// Whether adding some of the bales at `candidates` might bring the group within tolerance. It can't
+// if the average stays too low for the highest result even with every bale that would pull it up,
+// or too high for the lowest with every one that would pull it down.
+pub fn Blend.could_recover(self, candidates: [Size], bales: [Bale]) -> Bool {
+  for test, spread in @spreads {
+    if spread.is_within_tolerance(@weight) { continue }
+
+    // The average has to end up between these. How far it's outside them is multiplied by weight.
+    floor = spread.highest - spread.tolerance
+    ceiling = spread.lowest + spread.tolerance
+    var shortfall = @weight * floor - spread.weighted_sum
+    var excess = spread.weighted_sum - @weight * ceiling
+    for at in candidates {
+      reading = bales[at].reading(test).units
+      shortfall -= bales[at].weight.units * max(reading - floor, 0)
+      excess -= bales[at].weight.units * max(ceiling - reading, 0)
+    }
+
+    if shortfall > 0 or excess > 0 { return false }
+  }
+
+  true
+}
+
 // The largest share of a tolerance that any bale would use if this one were added. It's only for
 // ranking, so a float will do. A test with no tolerance is left to `can_reach`.
 pub fn Blend.strain_with(self, bale: Bale) -> F64 {

@@ -53,8 +53,8 @@ fn Search.neighbors(self, seed: Size, blend: Blend) -> List<Size> {
 }
 
 // Grows a group from `seed`, each time by the free bale that keeps it tightest, and returns the
-// largest lot along the way. It carries on through a group that's out of tolerance, since a later
-// bale may pull the average back.
+// largest lot along the way. It carries on through a group that's out of tolerance, as long as
+// later bales may pull the average back.
 fn Search.largest_lot_from(self, seed: Size) -> List<Size>? {
   proved require @is_sound() and @is_free(seed)
   claim if result is some(lot) {
@@ -77,8 +77,9 @@ fn Search.largest_lot_from(self, seed: Size) -> List<Size>? {
     chosen = candidates.remove(best)
     members.push(chosen)
     blend.add(@bales[chosen])
-    if blend.is_within_tolerance() { lot_size = members.size }
     candidates.retain(at => blend.can_reach(@bales[at]))
+    if blend.is_within_tolerance() { lot_size = members.size }
+    if not blend.could_recover(candidates, @bales) { break }
   }
 
   if lot_size < @limits.min_bales { return none }
@@ -141,6 +142,7 @@ fn Search.can_spare(self, at: Size, taken: [Size]) -> Bool {
   }
 
   index = @lot_of[at] else return true
+  if @drafts[index].members.size == @limits.min_bales { return false }
   rest = @drafts[index].members.filter(member => member != at and not taken.has(member))
   prove rest == left_after(@drafts[index].members, taken + [at])
   rest.size >= @limits.min_bales and @draft(rest).blend.is_within_tolerance()
@@ -158,6 +160,10 @@ fn Search.most_available(self, candidates: [Size]) -> Int {
 
   available
 }
+
+// A lot that can't spare a bale sometimes can once it has lent another. Asking again at every step
+// places a few more bales in small lots, but takes minutes in groups of well over this size.
+const large_group = 30
 
 // Grows a group as `largest_lot_from` does, but also from bales that other lots can spare, and
 // stops as soon as it's a lot.
@@ -178,12 +184,14 @@ fn Search.borrowed_lot_from(self, seed: Size) -> List<Size>? {
 
     if members.size == @limits.max_bales { return none }
     if members.size + candidates.size < @limits.min_bales { return none }
+    if not blend.could_recover(candidates, @bales) { return none }
     spec unsorted = candidates
     candidates.sort_by(at => blend.strain_with(@bales[at]))
     proof permutation_distinct(candidates, unsorted, at => at)
     prove are_positions_in(candidates, @bales) and every at in candidates { not members.has(at) }
     best = try candidates.find_where(at => @can_spare(at, members))
     chosen = candidates.remove(best)
+    if members.size >= large_group { candidates.remove_range(0, best) }  // Those were refused.
     members.push(chosen)
     blend.add(@bales[chosen])
     candidates.retain(at => blend.can_reach(@bales[at]))

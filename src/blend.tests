@@ -1,0 +1,30 @@
+import ./samples { Sample, SampleLimits, bale, bales_from, micron_limits }
+import ./wool { Reading }
+
+fn blend_of(bales: [Bale], limits: Limits) -> Blend {
+  var blend = Blend.new(bales[0], limits)
+  for other in bales[1..] { blend.add(other) }
+  blend
+}
+
+test "a group is given up on once its candidates can't pull the average back" {
+  stray: Reading = each(16, 20)
+  blend = blend_of([bale(18), bale(18), bale(stray)], micron_limits(1, 9))
+  expect blend.could_recover([0, 1], [bale(18), bale(stray)])
+  expect not blend.could_recover([0, 1], [bale(18), bale(stray, weight: 99.999)])
+}
+
+test "a group that became a lot was never beyond recovery" (
+  samples: List<Sample>,
+  sample_limits: SampleLimits,
+) {
+  limits = sample_limits.limits()
+  bales = bales_from(samples.first_items(12)).filter(drawn => drawn.is_fully_tested(limits))
+  for size in 1..=bales.size {
+    if not blend_of(bales[..size], limits).is_within_tolerance() { continue }
+    for start in 1..=size {
+      candidates: List<Size> = List.filled_by(bales.size - start, at => start + at)
+      expect blend_of(bales[..start], limits).could_recover(candidates, bales)
+    }
+  }
+}
