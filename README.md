@@ -51,12 +51,14 @@ Declared bales get lots of their own, so a clean bale is never sold under anothe
 
 It exits with 0 if it printed a catalog, even one with leftovers. It exits with 1 for a mistake in
 the file, 2 for a bad option or a file that can't be read, and 3 if the catalog couldn't be written.
+If its reader stops early, as `head` does, it exits quietly with 141.
 
 ## How it groups
 It grows each lot from the bale with the lowest results, adding whichever bale keeps the lot
 tightest. Then it places leftovers, in lots with room or in new lots of bales that others can spare.
-It doesn't try every grouping, so a better one may exist. On small test clips it places over 98% as
-many bales as the best one does.
+It doesn't try every grouping, so a better one may exist. On clips of ten bales with one lab test,
+it places over 98% as many bales as the best one does. With two tests that was measured at about 96%,
+and with three at 93%.
 
 A million bales, at 100 to a brand, take about 6 s and 600 MB. Time grows with the square of a
 brand's size, so 50,000 of one brand take from 10 s to a minute, and longest if they're all alike.
@@ -97,7 +99,7 @@ that's out of range. If one failed, the program would stop and print no catalog.
 which include the largest numbers allowed. Nothing proves that the search ends, or how soon.
 
 **Also only tested:** that the search leaves few bales over, the exit codes, and reading the options
-and the file. Splitting a cell of declarations is proved to lose none and add none, but not that
-each row becomes a bale with the right cells. test/audit.sh checks a printed catalog of 100,000
-bales against its input, with none of the program's code: each row, average and declaration, and
-each reason's truth.
+and the file, which includes giving one spelling to names that look the same. Splitting a cell of
+declarations is proved to lose none and add none, but not that each row becomes a bale with the right
+cells. test/audit.sh checks a printed catalog of 100,000 bales against its input, with none of the
+program's code: each row, average and declaration, and each reason's truth.
