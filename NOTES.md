@@ -1,22 +1,12 @@
 # Notes
 
 ## Open questions about the spec
-- **Is a lot's size counted in bales or by weight?** The spec says only "lot size limits". They are
-  taken as the fewest and the most bales in a lot. Nothing limits a lot's weight.
-- **Is a tolerance an amount or a percentage?** It is taken as an amount in the test's own unit,
-  the same above the average as below it. A bale exactly at the tolerance is within it.
 - **Are `Glenroy` and `GLENROY` one brand?** They are taken as two, since a wrong guess the other
   way would put two farms' wool in one lot. Likewise `7` and `007`, or `7a` and `7A`, are two bales.
   So a bale that's entered both ways is sold twice. The file could be refused instead.
-- **Must the file end with a line break?** It needn't, since some spreadsheets write none. So a file
-  that's cut short in its last cell is accepted. If that's the declarations, a declared bale can be
-  sold as clean. Requiring the line break would stop that, and a count of bales given by the clerk
-  would also catch whole rows that are missing.
 - **Does the grouping have to be the best possible?** It's taken that it doesn't. With three tests,
   about three in ten small clips leave over bales that another grouping would place, at worst a whole
   lot. Trying every grouping would be practical only for small brands.
-- **Will a lot's minimum ever be several hundred bales?** It's taken that it won't. One of 500 works,
-  but can take minutes.
 
 ## Rules that must always hold
 1. Every bale in a lot is within tolerance of that lot's final average, on every test.
@@ -29,6 +19,11 @@
 8. No leftover could simply be added to a lot of its brand and kind (declared or not).
 
 ## Other rules that a user would notice
+- A lot's size is counted in bales. Nothing limits its weight.
+- A tolerance is an amount in the test's own unit, the same above the average as below it. A bale
+  exactly at the tolerance is within it.
+- A file needn't end with a line break, so one that was cut short may be accepted.
+- A minimum of several hundred bales works, but may take minutes.
 - Only a cell that's blank, apart from any `;`, means that nothing was declared. `none` or `nil` is
   printed as a declaration.
 - Declared bales of one brand may share a lot even if they declare different things.

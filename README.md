@@ -49,6 +49,10 @@ The file is CSV in UTF-8, or `-` for standard input. Its columns may come in any
 Numbers may have three decimals, and go up to a million. A bale with a blank result is left over.
 Declared bales get lots of their own, so a clean bale is never sold under another's declaration.
 
+**A file that was cut short may be accepted,** since it needn't end with a line break. Check the
+count of bales on the catalog's first line against your own. A cut inside the last row's last cell
+leaves that count right, so check that bale too: it may have lost a declaration or a digit.
+
 It exits with 0 if it printed a catalog, even one with leftovers. It exits with 1 for a mistake in
 the file, 2 for a bad option or a file that can't be read, and 3 if the catalog couldn't be written.
 If its reader stops early, as `head` does, it exits quietly with 141.
