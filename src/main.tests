@@ -95,3 +95,57 @@ test "a reader that goes away ends the tool with 141" with scenarios {
     expect process.wait_for_exit(1m) == 141
   })
 }
+
+const micron_header = "bale,brand,weight,micron,declarations\n"
+
+test "a bale that's entered two ways is refused" with scenarios {
+  (rows, message) = each(
+    (
+      "7,GLENROY,190,18.2,\n007,GLENROY,190,18.2,\n",
+      "line 3: GLENROY bale 007 is already on line 2, as 7",
+    ),
+    (
+      "7a,GLENROY,190,18.2,\n8,GLENROY,185,18.4,\n07A,GLENROY,190,18.2,dark fibers\n",
+      "line 4: GLENROY bale 07A is already on line 2, as 7a",
+    ),
+    (
+      "7,GLENROY,190,18.2,dark fibers\n8,GLENROY,185,18.4,dark fibers\n"
+        + "7,Glenroy,190,18.2,\n9,Glenroy,181,18.3,\n",
+      "line 4: the brand Glenroy is written GLENROY on line 2",
+    ),
+  )
+  with_tool(() => {
+    expect run_command("- --min-bales 2 --max-bales 6 -t micron=0.5", input: micron_header + rows)
+      == refused(1, message)
+  })
+}
+
+test "names keep their case and their zeros in the catalog" with scenarios {
+  rows = """
+    007,Glenroy,190,18.2,
+    70,Glenroy,185,18.4,
+    A7,Glenroy,181,18.3,
+    A07,Glenroy,194,18.1,
+    7,KIA ORA,195,18.3,
+    """
+  stdout = """
+    5 bales: 4 in 1 lot, 1 left over
+    Bales per lot: 4 to 6. Tolerances: micron 0.5.
+
+    Lot 1: Glenroy, 4 bales
+      bale       weight  micron
+      007           190  18.2
+      70            185  18.4
+      A7            181  18.3
+      A07           194  18.1
+      whole lot     750  18.248
+
+    Leftover: KIA ORA bale 7, weight 195
+      A lot needs 4 bales, and its brand has only 1 undeclared and fully tested.
+
+    """
+  with_tool(() => {
+    expect run_command("- --min-bales 4 --max-bales 6 -t micron=0.5", input: micron_header + rows)
+      == CommandResult { stdout }
+  })
+}
