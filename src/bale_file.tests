@@ -1,3 +1,4 @@
+import random
 import ./samples { Sample, Slack, Step, bale, bales_from, micron_limits }
 
 const header = "bale,brand,weight,micron,declarations\n"
@@ -64,6 +65,62 @@ test "a bale can't be entered twice in spellings that look the same" {
   )
   expect refusal("{header}1,M\u{100}ORI HILL,100,18,\n{again},100,18,\n")
     == "3: M\u{100}ORI HILL bale 1 is already on line 2"
+}
+
+// No two of these are one farm, or one bale of a farm, however alike they are.
+const farms: List<Text> = ["Kia Ora", "KiaOra", "0Kia Ora", "Māori Hill", "Maori Hill"]
+const numbers: List<Text> = ["7", "70", "0", "0 7", "a7", "a07", "7a", "7é", "a"]
+
+// A row of the file. `farm` and `number` say which bale it really is.
+data Entry { farm: Int, number: Int, brand: Text, id: Text }
+
+fn drawn_entry(edit rng: random.Rng) -> Entry {
+  farm = rng.below(farms.size)
+  number = rng.below(numbers.size)
+  brand = farms[farm]
+  id = "0".repeat(rng.below(3)) + numbers[number]
+  Entry {
+    farm,
+    number,
+    brand: match rng.below(12) {
+      0 => unicode.upper(brand)
+      1 => unicode.lower(brand)
+      else => brand
+    },
+    id: if rng.below(2) == 0 { unicode.upper(id) } else { id },
+  }
+}
+
+fn first_clash(entries: [Entry]) -> Text? {
+  for at, entry in entries {
+    for before, other in entries[..at] {
+      if other.farm == entry.farm and other.brand != entry.brand {
+        return "{at + 2}: the brand {entry.brand} is written {other.brand} on line {before + 2}"
+      }
+    }
+
+    for before, other in entries[..at] {
+      if other.farm == entry.farm and other.number == entry.number {
+        spelling = if other.id == entry.id { "" } else { ", as {other.id}" }
+        return "{at + 2}: {entry.brand} bale {entry.id} is already on line {before + 2}{spelling}"
+      }
+    }
+  }
+
+  none
+}
+
+test "a file is refused just when it has a farm two ways, or a bale twice" (seed: u32) {
+  var rng = random.new(seed)
+  for count in 2..12 {
+    entries = List.filled_by(count, _ => drawn_entry(edit rng))
+    text = header + entries.map(entry => "{entry.id},{entry.brand},100,18,\n").join("")
+    if first_clash(entries) is some(message) {
+      expect refusal(text) == message
+    } else {
+      expect read_text(text) == entries.map(entry => bale(18, brand: entry.brand, id: entry.id))
+    }
+  }
 }
 
 test "a cell that looks blank declares nothing" {
