@@ -1,9 +1,6 @@
 # Notes
 
 ## Open questions about the spec
-- **Are `Glenroy` and `GLENROY` one brand?** They are taken as two, since a wrong guess the other
-  way would put two farms' wool in one lot. Likewise `7` and `007`, or `7a` and `7A`, are two bales.
-  So a bale that's entered both ways is sold twice. The file could be refused instead.
 - **Does the grouping have to be the best possible?** It's taken that it doesn't. With three tests,
   about three in ten small clips leave over bales that another grouping would place, at worst a whole
   lot. Trying every grouping would be practical only for small brands.
@@ -17,6 +14,8 @@
 6. No lot is smaller or larger than the clerk's limits.
 7. Every leftover comes with a reason, and the reason is true.
 8. No leftover could simply be added to a lot of its brand and kind (declared or not).
+9. No bale is sold twice, and no farm is split in two, over a capital letter or a bale number's
+   leading zeros. Such a file is refused.
 
 ## Other rules that a user would notice
 - A lot's size is counted in bales. Nothing limits its weight.
@@ -38,6 +37,11 @@
 - A cell or a heading is read as it looks. Invisible characters are dropped, any run of spaces or
   tabs is one plain space, and an accented letter is the same however it's stored.
 - The first mistake refuses the whole file: a missing or unexplained column, a blank id, brand or
-  weight, a bad number, a repeated bale, or a line break in a cell. No number is rounded on reading.
+  weight, a bad number, a brand that's written two ways, a repeated bale, or a line break in a cell.
+  No number is rounded on reading.
+- A clash of names is reported on the first row that has one, with the earliest row that it clashes
+  with. If the row has both a respelled brand and a repeated bale, the brand is reported.
+- Brands and ids are matched in any case just as headings are, by Unicode's default rules. Accents
+  count. Zeros are passed over at the start of any id, so `0A` is `A`, and `00` is `0`.
 - A weight is above 0. A result may be negative, and a tolerance may be 0. There's at least one test.
 - Other control characters from the file are printed as U+FFFD.

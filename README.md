@@ -46,6 +46,12 @@ The file is CSV in UTF-8, or `-` for standard input. Its columns may come in any
 | `declarations` | declared contamination, separated by `;`. Leave it blank if there's none |
 | any other | a lab result. Give it a `-t NAME=AMOUNT`, or `--ignore NAME` if it isn't a test |
 
+A file is refused if two brands differ only in case, as `GLENROY` and `Glenroy` do, or if two ids of
+one brand differ only in case or in zeros at their very start, as `7a` and `07A` do. Nothing else
+that looks different is taken for the same name. `7` and `70` are two bales, and so are `A7` and
+`A07`. `KIA ORA` and `KIAORA` are two brands. So a bale that's entered both of those ways is sold
+twice. Names keep their case and their zeros in the catalog.
+
 Numbers may have three decimals, and go up to a million. A bale with a blank result is left over.
 Declared bales get lots of their own, so a clean bale is never sold under another's declaration.
 
@@ -74,7 +80,9 @@ The proofs start from the bales and the limits that were read, and end at the te
 They hold for any run that prints its catalog to the end, and take the library's sort on trust.
 
 **Proved of the lots:**
-- Each bale is in exactly one lot, or among the leftovers. No two have the same brand and id.
+- Each bale is in exactly one lot, or among the leftovers. No two have the same brand and id, even
+  with case and the id's leading zeros set aside, and no two brands differ only in case. Setting
+  those aside correctly is only tested, and so is that a file without such a clash is accepted.
 - A lot has one brand and a size within the limits. Its bales are all declared or all clean.
 - Each of its bales has every result, within tolerance of both the exact average by weight and the
   one that's shown, which is that average to the nearest thousandth.

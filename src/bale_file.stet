@@ -18,7 +18,11 @@ pub type Problem =
   | blank(column: Text)
   | bad_weight(cell: Text)
   | bad_result(test: Text, cell: Text)
-  | repeated_bale(brand: Text, id: Text, first_line: Int)
+  | respelled_brand(brand: Text, first: Mention)
+  | repeated_bale(brand: Text, id: Text, first: Mention)
+
+// Where a brand or an id is in the file, and how it's written there.
+pub data Mention { line: Int, spelling: Text }
 
 pub fn Problem.message(self) -> Text {
   match self {
@@ -32,7 +36,12 @@ pub fn Problem.message(self) -> Text {
       "the weight \"{cell}\" must be above 0 and at most 1000000, with up to 3 decimals"
     :bad_result(test, cell) =>
       "the {test} \"{cell}\" must be a number from -1000000 to 1000000, with up to 3 decimals"
-    :repeated_bale(brand, id, first_line) => "{brand} bale {id} is already on line {first_line}"
+    :respelled_brand(brand, first) =>
+      "the brand {brand} is written {first.spelling} on line {first.line}"
+    :repeated_bale(brand, id, first) => {
+      other_spelling = if first.spelling == id { "" } else { ", as {first.spelling}" }
+      "{brand} bale {id} is already on line {first.line}{other_spelling}"
+    }
   }
 }
 
@@ -51,6 +60,23 @@ fn looks_blank(text: Str) -> Bool { as_seen(text).is_empty() }
 
 // Headings are also matched without regard to case.
 pub fn column_key(name: Str) -> Text { unicode.name_key(as_seen(name)) }
+
+// Brands that differ only in case are one farm.
+fn farm_key(bale: Bale) -> Text { unicode.name_key(bale.brand) }
+
+// Each farm numbers its own bales. Its ids that differ only in case or leading zeros are one bale.
+fn bale_key(bale: Bale) -> (Text, Text) {
+  (farm_key(bale), unicode.name_key(bale.id).trim_start_chars("0"))
+}
+
+// Whether no bale is here twice, and each farm's brand is written one way.
+spec fn has_no_clash(bales: [Bale]) -> Bool {
+  bales.all_distinct(bale => bale_key(bale)) and every a in bales {
+    every b in bales {
+      if farm_key(a) == farm_key(b) { a.brand == b.brand }
+    }
+  }
+}
 
 fn check_headings(headings: [Text], tests: [LabTest], ignored: [Text]) {
   named = headings.filter(name => not name.is_empty())
@@ -135,7 +161,7 @@ fn next_row(edit reader: csv.Reader) -> Bool {
 }
 
 fn read_rows(edit reader: csv.Reader, tests: [LabTest], ignored: [Text]) -> List<Bale> {
-  claim if succeeds { result.all_distinct(bale => (bale.brand, bale.id)) }
+  claim if succeeds { has_no_clash(result) }
 
   headings: List<Text> = if next_row(edit reader) {
     reader.row.map(name => column_key(name))
@@ -145,17 +171,22 @@ fn read_rows(edit reader: csv.Reader, tests: [LabTest], ignored: [Text]) -> List
 
   check_headings(headings, tests, ignored)
 
-  // Each farm numbers its own bales, so an id only has to be unique within its brand.
-  var bales = List<Bale>(), first_lines = Map<(Text, Text), Int>()
+  var bales = List<Bale>(), brands = Map<Text, Mention>(), ids = Map<(Text, Text), Mention>()
   while next_row(edit reader) {
-    invariant every earlier in bales { first_lines.has((earlier.brand, earlier.id)) }
-
-    bale = read_bale(Row { headings, cells: reader.row }, tests)
-    if first_lines.get((bale.brand, bale.id)) is some(line) {
-      fail Problem.repeated_bale(bale.brand, bale.id, line)
+    invariant has_no_clash(bales) and every earlier in bales {
+      ids.has(bale_key(earlier))
+        and brands.get(farm_key(earlier)) is some(first)
+        and first.spelling == earlier.brand
     }
 
-    first_lines[(bale.brand, bale.id)] = reader.line
+    bale = read_bale(Row { headings, cells: reader.row }, tests)
+    brand =
+      brands.get_or_insert(farm_key(bale), Mention { line: reader.line, spelling: bale.brand })
+    if brand.spelling != bale.brand { fail Problem.respelled_brand(bale.brand, brand) }
+
+    key = bale_key(bale)
+    if ids.get(key) is some(first) { fail Problem.repeated_bale(bale.brand, bale.id, first) }
+    ids[key] = Mention { line: reader.line, spelling: bale.id }
     bales.push(bale)
   }
 
@@ -166,6 +197,9 @@ fn read_rows(edit reader: csv.Reader, tests: [LabTest], ignored: [Text]) -> List
 pub fn read_bales(text: Str, tests: [LabTest], ignored: [Text]) -> List<Bale> {
   // A brand and an id name one bale, so none can be sold twice under one name.
   claim if succeeds { result.all_distinct(bale => (bale.brand, bale.id)) }
+
+  // Nor can it be sold twice, or its farm be split, under two spellings.
+  claim if succeeds { has_no_clash(result) }
 
   // A `named_reader` would take a blank row for the headings, and refuse one of another length.
   strict = csv.repair(text, ',', csv.Leniency { trim_around_quotes: true })
