@@ -149,3 +149,125 @@ test "names keep their case and their zeros in the catalog" with scenarios {
       == CommandResult { stdout }
   })
 }
+
+fn expect_catalog(sizes: Str, rows: Str, stdout: Str) {
+  input = "bale,brand,weight,micron,strength,declarations\n{rows}"
+  with_tool(() => {
+    expect run_command("- {sizes} -t micron=0.5 -t strength=4", input: input)
+      == CommandResult { stdout }
+  })
+}
+
+test "a small clip gets the one lot that it could make" with scenarios {
+  rows = """
+    1,GLENROY,170,18.7,39,
+    2,GLENROY,197,18.4,31,
+    3,GLENROY,194,19,36,
+    4,GLENROY,199,18.4,28,
+    5,GLENROY,161,18.1,38,
+    """
+  stdout = """
+    5 bales: 3 in 1 lot, 2 left over
+    Bales per lot: 3 to 6. Tolerances: micron 0.5, strength 4.
+
+    Lot 1: GLENROY, 3 bales
+      bale       weight  micron  strength
+      2             197  18.4      31
+      3             194  19        36
+      5             161  18.1      38
+      whole lot     552  18.523    34.799
+
+    Leftover: GLENROY bale 1, weight 170
+      If it joined lot 1, the nearest, bale 2 would be more than 4 from the average strength. No new lot was found for it.
+
+    Leftover: GLENROY bale 4, weight 199
+      If it joined lot 1, the nearest, bale 3 would be more than 0.5 from the average micron. No new lot was found for it.
+
+    """
+  expect_catalog("--min-bales 3 --max-bales 6", rows, stdout)
+}
+
+test "a small clip's declared bales make the largest lot that they could" with scenarios {
+  rows = """
+    1,GLENROY,154,18.1,36,dark fibers
+    2,GLENROY,201,18.2,36,dark fibers
+    3,GLENROY,186,19,40,baling twine
+    4,GLENROY,190,19,36,dark fibers
+    5,GLENROY,153,18.4,40,dark fibers
+    6,GLENROY,150,18.1,43,branding paint
+    """
+  stdout = """
+    6 bales: 5 in 1 lot, 1 left over
+    Bales per lot: 3 to 6. Tolerances: micron 0.5, strength 4.
+
+    Lot 1: GLENROY, 5 bales
+      DECLARED: dark fibers
+      DECLARED: baling twine
+      bale       weight  micron  strength  declarations
+      1             154  18.1      36      dark fibers
+      2             201  18.2      36      dark fibers
+      3             186  19        40      baling twine
+      4             190  19        36      dark fibers
+      5             153  18.4      40      dark fibers
+      whole lot     884  18.557    37.534
+
+    Leftover: GLENROY bale 6, weight 150
+      DECLARED: branding paint
+      If it joined lot 1, the nearest, bale 3 would be more than 0.5 from the average micron. No new lot was found for it.
+
+    """
+  expect_catalog("--min-bales 3 --max-bales 6", rows, stdout)
+}
+
+test "untested bales and those of the other kind don't stop a clip from counting as small"
+    with scenarios {
+  rows = """
+    1,GLENROY,176,18.5,35,
+    2,GLENROY,174,18.9,35,
+    3,GLENROY,179,18.1,38,
+    4,GLENROY,194,19,39,
+    5,GLENROY,172,18.2,39,
+    6,GLENROY,164,18.5,35,
+    7,GLENROY,155,17.7,33,
+    8,GLENROY,188,21.4,38,
+    9,GLENROY,191,16.2,36,
+    10,GLENROY,183,18.6,22,
+    11,GLENROY,180,18.5,,
+    12,GLENROY,177,18.5,37,dark fibers
+    """
+  stdout = """
+    12 bales: 6 in 1 lot, 6 left over
+    Bales per lot: 4 to 12. Tolerances: micron 0.5, strength 4.
+
+    Lot 1: GLENROY, 6 bales
+      bale       weight  micron  strength
+      1             176  18.5       35
+      2             174  18.9       35
+      3             179  18.1       38
+      4             194  19         39
+      5             172  18.2       39
+      6             164  18.5       35
+      whole lot    1059  18.541     36.89
+
+    Leftover: GLENROY bale 7, weight 155
+      If it joined lot 1, the nearest, it would be more than 0.5 from the average micron. No new lot was found for it.
+
+    Leftover: GLENROY bale 8, weight 188
+      Its micron of 21.4 is too far from its brand's other undeclared and fully tested bales. A lot needs 4 bales, and none is near enough to join it.
+
+    Leftover: GLENROY bale 9, weight 191
+      Its micron of 16.2 is too far from its brand's other undeclared and fully tested bales. A lot needs 4 bales, and none is near enough to join it.
+
+    Leftover: GLENROY bale 10, weight 183
+      Its strength of 22 is too far from its brand's other undeclared and fully tested bales. A lot needs 4 bales, and none is near enough to join it.
+
+    Leftover: GLENROY bale 11, weight 180
+      It has no result for strength.
+
+    Leftover: GLENROY bale 12, weight 177
+      DECLARED: dark fibers
+      A lot needs 4 bales, and its brand has only 1 declared and fully tested.
+
+    """
+  expect_catalog("--min-bales 4 --max-bales 12", rows, stdout)
+}
