@@ -2,7 +2,7 @@ import random
 import ./lots { Lot }
 import ./report
 import ./samples { Sample, SampleLimits, Slack, bale, bales_from, micron_limits }
-import ./wool { Amount, Reading, Tolerance, Weight }
+import ./wool { Amount, LabTest, Reading, Tolerance, Weight }
 
 // Shows each lot's microns, and then the leftovers', as in "18 18.5 | 21 21 / 30".
 fn grouped(bales: [Bale], min_bales: Int, max_bales: Int) -> Text {
@@ -141,6 +141,51 @@ test "the search places nearly as many bales as the best possible grouping" {
   }
 
   expect possible * 98 <= placed * 100 and placed <= possible
+}
+
+// A pool of fully tested bales. Their results are so spread that few of their groups are lots.
+fn drawn_clip(
+  edit rng: random.Rng,
+  count: Size,
+  brand: Str = "A",
+  declared: Str = "",
+) -> List<Bale> {
+  List.filled_by(count, at => Bale {
+    ..bale(0, Amount.units(10_000 * (12 + rng.below(9))), brand, declared, id: "{declared}{at}"),
+    results: List.filled_by(3, _ => some(Amount.units(18_000 + 100 * rng.below(14)))),
+  })
+}
+
+fn drawn_limits(edit rng: random.Rng) -> Limits {
+  min_bales = 1 + rng.below(5)
+  Limits {
+    min_bales,
+    max_bales: min_bales + rng.below(7),
+    tests: List.filled_by(1 + rng.below(3), test => LabTest {
+      name: "test {test}",
+      tolerance: 0.5,
+    }),
+  }
+}
+
+test "of ten or fewer tested bales of one kind, as many are placed as any grouping could" (
+  seed: u32,
+) {
+  var rng = random.new(seed)
+  limits = drawn_limits(edit rng)
+  clips = [
+    drawn_clip(edit rng, 10),
+    drawn_clip(edit rng, 1 + rng.below(10), declared: "twine"),
+    drawn_clip(edit rng, 1 + rng.below(10), brand: "B"),
+  ]
+  var sale = clips.flat_map(clip => clip) + [bale(none, id: "untested")]
+  rng.shuffle(edit sale)
+  catalog = build_catalog(sale, limits)
+  for clip in clips {
+    expect clip.count(member => not catalog.leftovers.has(member)) == most_placeable(clip, limits)
+  }
+
+  expect plan_lots(sale.reversed(), limits).lot_of == plan_lots(sale, limits).lot_of.reversed()
 }
 
 // `Catalog.of` panics at a lot that breaks the limits.
