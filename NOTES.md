@@ -1,9 +1,7 @@
 # Notes
 
 ## Open questions about the spec
-- **Does the grouping have to be the best possible?** It's taken that it doesn't. With three tests,
-  about three in ten small clips leave over bales that another grouping would place, at worst a whole
-  lot. Trying every grouping would be practical only for small brands.
+None.
 
 ## Rules that must always hold
 1. Every bale in a lot is within tolerance of that lot's final average, on every test.
@@ -16,6 +14,8 @@
 8. No leftover could simply be added to a lot of its brand and kind (declared or not).
 9. No bale is sold twice, and no farm is split in two, over a capital letter or a bale number's
    leading zeros. Such a file is refused.
+10. Of a brand's ten or fewer fully tested bales of one kind, no other grouping would leave fewer
+    over. Each kind is counted apart, and a bale that lacks a result isn't counted.
 
 ## Other rules that a user would notice
 - A lot's size is counted in bales. Nothing limits its weight.
@@ -25,6 +25,8 @@
 - A minimum of several hundred bales works, but may take minutes.
 - Only a cell that's blank, apart from any `;`, means that nothing was declared. `none` or `nil` is
   printed as a declaration.
+- Ten or fewer bales are regrouped only if that places more of them. Among the groupings that place
+  the most, none is preferred for its number of lots or their weight.
 - Declared bales of one brand may share a lot even if they declare different things.
 - A leftover's reason speaks of one lot at most: the one whose averages are nearest to its results.
   That's measured in tolerances, on the test where it's furthest. A test with a tolerance of 0 comes

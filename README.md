@@ -66,10 +66,13 @@ If its reader stops early, as `head` does, it exits quietly with 141.
 ## How it groups
 It grows each lot from the bale with the lowest results, adding whichever bale keeps the lot
 tightest. Then it places leftovers, in lots with room or in new lots of bales that others can spare.
-It doesn't try every grouping, so a better one may exist. On clips of ten bales with one lab test,
-it places over 98% as many bales as the best one does. With two tests that was measured at about 96%,
-and with three at 93%.
 
+Where a brand has ten or fewer fully tested bales of one kind (declared or not), it then tries every
+grouping, and takes one of the best if that places more. For eleven or more it doesn't, so a better
+one may exist. On clips of ten bales with one lab test, growing lots alone places over 98% as many
+bales as the best grouping does. With two tests that was measured at about 96%, and with three at 93%.
+
+100,000 bales in clips of ten take about 3 s with three tests.
 A million bales, at 100 to a brand, take about 6 s and 600 MB. Time grows with the square of a
 brand's size, so 50,000 of one brand take from 10 s to a minute, and longest if they're all alike.
 It also grows with the minimum. For 5,000 of one brand, a minimum of 100 takes up to 10 s, one of 200

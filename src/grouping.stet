@@ -1,5 +1,6 @@
-// The search for lots. It aims for few leftovers, but doesn't try every possible grouping.
-part proofs/grouping
+// The search for lots. It aims for few leftovers, but only in a small pool does it try every
+// possible grouping.
+part small_pools, proofs/grouping
 
 import ./blend { Blend }
 import ./catalog { Catalog, Plan, bales_in, positions_in }
@@ -252,7 +253,7 @@ fn Search.place_leftovers(edit self) {
 }
 
 // Returns the members of each lot, as positions in `bales`.
-fn lots_in_pool(take bales: List<Bale>, limits: Limits) -> List<List<Size>> {
+fn grown_lots(take bales: List<Bale>, limits: Limits) -> List<List<Size>> {
   proved require every bale in bales {
     share_pool(bale, bales[0]) and has_every_result(bale, limits)
   }
@@ -272,6 +273,26 @@ fn lots_in_pool(take bales: List<Bale>, limits: Limits) -> List<List<Size>> {
   }
 
   found
+}
+
+fn placed_in(groups: [List<Size>]) -> Int { groups.sum(members => members.size) }
+
+// The grown lots are kept, unless the pool is small and another grouping places more bales.
+fn lots_in_pool(take bales: List<Bale>, limits: Limits) -> List<List<Size>> {
+  proved require every bale in bales {
+    share_pool(bale, bales[0]) and has_every_result(bale, limits)
+  }
+
+  claim is_grouping(result, old bales, limits)
+  claim every at, bale in old bales {
+    is_placed(at, result) or fits_none(bale, result, old bales, limits)
+  }
+
+  if bales.size > small_pool { return grown_lots(bales, limits) }
+  grown = grown_lots(bales, limits)
+  if placed_in(grown) == bales.size { return grown }
+  best = best_lots(bales, limits)
+  if placed_in(best) > placed_in(grown) { best } else { grown }
 }
 
 // Working from the lowest results upward strands fewer bales between lots. Ties go by weight and

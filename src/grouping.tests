@@ -6,8 +6,19 @@ import ./wool { Amount, LabTest, Reading, Tolerance, Weight }
 
 // Shows each lot's microns, and then the leftovers', as in "18 18.5 | 21 21 / 30".
 fn grouped(bales: [Bale], min_bales: Int, max_bales: Int) -> Text {
-  catalog = build_catalog(bales, micron_limits(min_bales, max_bales))
+  limits = micron_limits(min_bales, max_bales)
+  catalog = build_catalog(bales, limits)
+
+  // These examples are small, but have to work without trying every grouping.
+  expect placed_by_growing(bales, limits) == bales.size - catalog.leftovers.size
   "{catalog.lots.map(lot => microns(lot.bales)).join(" | ")} / {microns(catalog.leftovers)}".trim()
+}
+
+// How many bales would be placed if every pool were searched as a large one is.
+fn placed_by_growing(bales: [Bale], limits: Limits) -> Int {
+  pools_of(bales, limits)
+    .values()
+    .sum(pool => placed_in(grown_lots(pool.map(at => bales[at]), limits)))
 }
 
 fn microns(bales: [Bale]) -> Text {
@@ -57,6 +68,8 @@ test "alike bales are left over only when no split of them fits the limits" {
   max_bales = min_bales + each(0..=2)
   catalog = build_catalog(List.filled(count, bale(18)), micron_limits(min_bales, max_bales))
   expect catalog.leftovers.size == max(0, count - count / min_bales * max_bales)
+  expect placed_by_growing(List.filled(count, bale(18)), micron_limits(min_bales, max_bales))
+    == count - catalog.leftovers.size
 }
 
 test "a minimum that's out of reach is given up on quickly" {
@@ -124,7 +137,7 @@ fn most_placeable(bales: [Bale], limits: Limits) -> Int {
   most
 }
 
-test "the search places nearly as many bales as the best possible grouping" {
+test "growing lots places nearly as many bales as the best possible grouping" {
   var rng = random.new(1), placed = 0, possible = 0
   for _ in 0..200 {
     clip = List.filled_by(
@@ -136,7 +149,7 @@ test "the search places nearly as many bales as the best possible grouping" {
     )
     min_bales = 2 + rng.below(3)
     limits = micron_limits(min_bales, min_bales + rng.below(4), tolerance: 0.6)
-    placed += clip.size - build_catalog(clip, limits).leftovers.size
+    placed += placed_by_growing(clip, limits)
     possible += most_placeable(clip, limits)
   }
 
@@ -186,6 +199,24 @@ test "of ten or fewer tested bales of one kind, as many are placed as any groupi
   }
 
   expect plan_lots(sale.reversed(), limits).lot_of == plan_lots(sale, limits).lot_of.reversed()
+}
+
+test "the grown lots are kept if no others place more, or if there are over ten bales" {
+  var rng = random.new(1), improved = 0
+  for _ in 0..100 {
+    limits = drawn_limits(edit rng)
+    large = drawn_clip(edit rng, 11)
+    expect lots_in_pool(large, limits) == grown_lots(large, limits)
+
+    small = large[..10]
+    found = lots_in_pool(small, limits)
+    if found != grown_lots(small, limits) {
+      expect placed_in(found) > placed_in(grown_lots(small, limits))
+      improved += 1
+    }
+  }
+
+  expect improved > 0
 }
 
 // `Catalog.of` panics at a lot that breaks the limits.
