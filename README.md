@@ -92,6 +92,9 @@ They hold for any run that prints its catalog to the end, and take the library's
 - A lot carries every declaration on its bales, once, and no other.
 - The search proposes only such lots, and leaves over no bale that could simply be added to one. The
   program still checks both as it runs, and those two checks are proved never to stop it.
+- Given ten or fewer fully tested bales of one brand and kind, the search places as many as any
+  grouping could. That it's given just those bales, and that all its lots reach the catalog, is only
+  tested.
 
 **Proved of the reasons:**
 - The facts behind each one are true: which results are missing, how many bales there are or are
@@ -113,8 +116,9 @@ They hold for any run that prints its catalog to the end, and take the library's
 that's out of range. If one failed, the program would stop and print no catalog. None has in tests,
 which include the largest numbers allowed. Nothing proves that the search ends, or how soon.
 
-**Also only tested:** that the search leaves few bales over, the exit codes, and reading the options
-and the file, which includes giving one spelling to names that look the same. Splitting a cell of
-declarations is proved to lose none and add none, but not that each row becomes a bale with the right
-cells. test/audit.sh checks a printed catalog of 100,000 bales against its input, with none of the
-program's code: each row, average and declaration, and each reason's truth.
+**Also only tested:** that growing lots leaves few bales over, that the order of the rows doesn't
+change the lots, the exit codes, and reading the options and the file, which includes giving one
+spelling to names that look the same. Splitting a cell of declarations is proved to lose none and add
+none, but not that each row becomes a bale with the right cells. test/audit.sh checks a printed
+catalog of 100,000 bales against its input, with none of the program's code: each row, average and
+declaration, and each reason's truth.

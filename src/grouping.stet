@@ -1,6 +1,6 @@
 // The search for lots. It aims for few leftovers, but only in a small pool does it try every
 // possible grouping.
-part small_pools, proofs/grouping
+part small_pools, proofs/grouping, proofs/small_pools
 
 import ./blend { Blend }
 import ./catalog { Catalog, Plan, bales_in, positions_in }
@@ -16,14 +16,21 @@ type Search { bales: List<Bale>, limits: Limits, drafts: List<Draft> = [], lot_o
 // A lot that the search may still change. It's always within the limits.
 data Draft { members: List<Size>, blend: Blend }
 
+fn blend_of(members: [Size], bales: [Bale], limits: Limits) -> Blend {
+  proved require are_positions_in(members, bales)
+  claim is_blend_of(result, members, bales, limits)
+
+  var blend = Blend.new(bales[members[0]], limits)
+  for member in members[1..] { blend.add(bales[member]) }
+
+  blend
+}
+
 fn Search.draft(self, members: [Size]) -> Draft {
   proved require are_positions_in(members, @bales)
   claim result.members == members and is_blend_of(result.blend, members, @bales, @limits)
 
-  var blend = Blend.new(@bales[members[0]], @limits)
-  for member in members[1..] { blend.add(@bales[member]) }
-
-  Draft { members, blend }
+  Draft { members, blend: blend_of(members, @bales, @limits) }
 }
 
 fn Search.add_lot(edit self, members: [Size]) {
@@ -254,10 +261,7 @@ fn Search.place_leftovers(edit self) {
 
 // Returns the members of each lot, as positions in `bales`.
 fn grown_lots(take bales: List<Bale>, limits: Limits) -> List<List<Size>> {
-  proved require every bale in bales {
-    share_pool(bale, bales[0]) and has_every_result(bale, limits)
-  }
-
+  proved require is_one_pool(bales, limits)
   claim is_grouping(result, old bales, limits)
   claim every at, bale in old bales {
     is_placed(at, result) or fits_none(bale, result, old bales, limits)
@@ -275,24 +279,38 @@ fn grown_lots(take bales: List<Bale>, limits: Limits) -> List<List<Size>> {
   found
 }
 
-fn placed_in(groups: [List<Size>]) -> Int { groups.sum(members => members.size) }
+fn count_placed(groups: [List<Size>]) -> Int {
+  claim result == placed_in(groups)
+
+  groups.sum(members => members.size)
+}
 
 // The grown lots are kept, unless the pool is small and another grouping places more bales.
 fn lots_in_pool(take bales: List<Bale>, limits: Limits) -> List<List<Size>> {
-  proved require every bale in bales {
-    share_pool(bale, bales[0]) and has_every_result(bale, limits)
-  }
-
+  proved require is_one_pool(bales, limits)
   claim is_grouping(result, old bales, limits)
   claim every at, bale in old bales {
     is_placed(at, result) or fits_none(bale, result, old bales, limits)
   }
 
+  claim if old bales.size <= 10 { places_most(result, old bales, limits) }
+
   if bales.size > small_pool { return grown_lots(bales, limits) }
   grown = grown_lots(bales, limits)
-  if placed_in(grown) == bales.size { return grown }
+  if count_placed(grown) == bales.size {
+    prove every other: [List<Size>] {
+      if is_grouping(other, bales, limits) { placed_in(other) <= bales.size }
+    } by {
+      no_more_than_all(other, bales, limits)
+    }
+
+    return grown
+  }
+
   best = best_lots(bales, limits)
-  if placed_in(best) > placed_in(grown) { best } else { grown }
+  if count_placed(best) <= count_placed(grown) { return grown }
+  proof best_has_no_room(best, bales, limits)
+  best
 }
 
 // Working from the lowest results upward strands fewer bales between lots. Ties go by weight and

@@ -18,7 +18,7 @@ fn grouped(bales: [Bale], min_bales: Int, max_bales: Int) -> Text {
 fn placed_by_growing(bales: [Bale], limits: Limits) -> Int {
   pools_of(bales, limits)
     .values()
-    .sum(pool => placed_in(grown_lots(pool.map(at => bales[at]), limits)))
+    .sum(pool => count_placed(grown_lots(pool.map(at => bales[at]), limits)))
 }
 
 fn microns(bales: [Bale]) -> Text {
@@ -211,7 +211,7 @@ test "the grown lots are kept if no others place more, or if there are over ten 
     small = large[..10]
     found = lots_in_pool(small, limits)
     if found != grown_lots(small, limits) {
-      expect placed_in(found) > placed_in(grown_lots(small, limits))
+      expect count_placed(found) > count_placed(grown_lots(small, limits))
       improved += 1
     }
   }

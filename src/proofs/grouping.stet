@@ -11,6 +11,12 @@ spec fn are_positions_in(positions: [Size], bales: [Bale]) -> Bool {
   (every at in positions { at < bales.size }) and positions.all_distinct(at => at)
 }
 
+spec fn is_one_pool(bales: [Bale], limits: Limits) -> Bool {
+  every bale in bales {
+    share_pool(bale, bales[0]) and has_every_result(bale, limits)
+  }
+}
+
 // Whether these bales are a lot, given that they're fully tested and in one pool.
 spec fn keep_limits(members: [Size], bales: [Bale], limits: Limits) -> Bool {
   are_positions_in(members, bales)
