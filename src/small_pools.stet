@@ -11,8 +11,6 @@ fn members_of(subset: Subset) -> List<Size> {
 
   var members = List<Size>()
   for at in 0..small_pool {
-    invariant members == positions_of(subset, at)
-
     if ((subset >> at) & 1) == 1 { members.push(at) }
   }
 
@@ -72,7 +70,6 @@ fn best_lots(bales: [Bale], limits: Limits) -> List<List<Size>> {
   for subset in 0..1 << bales.size {
     invariant as_lot.size == subset and rates_subsets(as_lot, bales, limits)
 
-    proof subset_is_in_pool(Subset(subset), bales)
     as_lot.push(placed_as_lot(members_of(Subset(subset)), bales, limits))
   }
 

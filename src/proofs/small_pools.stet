@@ -59,13 +59,10 @@ proof fn leftover_does_not_fit(
 
   if is_valid_lot(bales_at(bales, groups[index]) + [bales[at]], limits) {
     larger = groups.with_item_at(index, groups[index] + [at])
-    prove bales_at(bales, groups[index] + [at]) == bales_at(bales, groups[index]) + [bales[at]]
-    prove is_grouping(larger, bales, limits)
-    prove placed_in(larger) == placed_in(groups) + 1
+
+    // This would be a better grouping than the best.
+    prove is_grouping(larger, bales, limits) and placed_in(larger) == placed_in(groups) + 1
     no_more_than_all(larger, bales, limits)
-    prove every members in larger { 1 <= members.size <= small_pool }
-    prove larger.size <= placed_in(larger)
-    prove placed_in(larger) <= placed_in(groups)
   }
 }
 
@@ -107,26 +104,11 @@ proof fn part_splits_subset(part: Subset, subset: Subset) {
   }
 }
 
-proof fn bits_make_part(part: Subset, subset: Subset) {
-  require every at in 0..32 {
-    if has_bit32(part, at) { has_bit32(subset, at) }
-  }
-
-  claim is_part_of(part, subset) by bits
-}
-
 proof fn parts_count_down(part: Subset, subset: Subset) {
   require part != 0, is_part_of(part, subset)
   claim is_part_of((part - 1) & subset, subset)
   claim every other: Subset {
     if is_part_of(other, subset) and other < part { other <= ((part - 1) & subset) }
-  }
-}
-
-proof fn subset_is_in_pool(subset: Subset, bales: [Bale]) {
-  require bales.size <= small_pool, subset < 1 << bales.size
-  claim every at in 0..32 {
-    if has_bit32(subset, at) { at < bales.size }
   }
 }
 
@@ -191,14 +173,11 @@ proof fn no_grouping_beats_split(
 
   if groups.last() is some(last) {
     first = subset_of(last)
-    bits_make_part(first, subset)
     part_splits_subset(first, subset)
-    prove has_bit32(first, last[0])
     prove first != 0
     members = positions_of(first, small_pool)
     same_bales(last, members, bales)
     order_is_ignored(bales_at(bales, last), bales_at(bales, members), limits)
-    prove as_lot[first] == last.size
     no_grouping_beats_split(
       groups[..groups.size - 1],
       subset ^ first,
