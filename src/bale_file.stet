@@ -180,11 +180,9 @@ fn read_rows(edit reader: csv.Reader, tests: [LabTest], ignored: [Text]) -> List
     }
 
     bale = read_bale(Row { headings, cells: reader.row }, tests)
-    brand =
-      brands.get_or_insert(farm_key(bale), Mention { line: reader.line, spelling: bale.brand })
-    if brand.spelling != bale.brand { fail Problem.respelled_brand(bale.brand, brand) }
-
     key = bale_key(bale)
+    brand = brands.get_or_insert(key.0, Mention { line: reader.line, spelling: bale.brand })
+    if brand.spelling != bale.brand { fail Problem.respelled_brand(bale.brand, brand) }
     if ids.get(key) is some(first) { fail Problem.repeated_bale(bale.brand, bale.id, first) }
     ids[key] = Mention { line: reader.line, spelling: bale.id }
     bales.push(bale)
