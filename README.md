@@ -49,7 +49,7 @@ The file is CSV in UTF-8, or `-` for standard input. Its columns may come in any
 A file is refused if two brands differ only in case, as `GLENROY` and `Glenroy` do, or if two ids of
 one brand differ only in case or in zeros at their very start, as `7a` and `07A` do. Nothing else
 that looks different is taken for the same name. `7` and `70` are two bales, and so are `A7` and
-`A07`. `KIA ORA` and `KIAORA` are two brands. So a bale that's entered both of those ways is sold
+`A07`. `KIA ORA` and `KIAORA` are two brands. So a bale that's entered in two such ways can be sold
 twice. Names keep their case and their zeros in the catalog.
 
 Numbers may have three decimals, and go up to a million. A bale with a blank result is left over.
@@ -72,7 +72,7 @@ grouping, and takes one of the best if that places more. For eleven or more it d
 one may exist. On clips of ten bales with one lab test, growing lots alone places over 98% as many
 bales as the best grouping does. With two tests that was measured at about 96%, and with three at 93%.
 
-100,000 bales in clips of ten take about 3 s with three tests.
+100,000 bales in clips of ten take about 3 s with three tests, and a million about 30 s.
 A million bales, at 100 to a brand, take about 6 s and 600 MB. Time grows with the square of a
 brand's size, so 50,000 of one brand take from 10 s to a minute, and longest if they're all alike.
 It also grows with the minimum. For 5,000 of one brand, a minimum of 100 takes up to 10 s, one of 200
