@@ -1,7 +1,12 @@
 # Notes
 
 ## Open questions about the spec
-None.
+1. Should `--save` without `--keep` renumber a file that already has lot numbers? That would give
+   published numbers to other bales, against rule 11, whenever a clerk forgot `--keep`. So for now
+   such a file is refused, with exit 1. One whose `lot` column is all blank is accepted.
+2. Should a saved file remember a withdrawn number? It has only each bale's present lot. So if the
+   highest lot is withdrawn and no new one is made, a later run of the saved file can give that
+   number to other bales. For now it can, since new lots follow the highest number in the file.
 
 ## Rules that must always hold
 1. Every bale in a lot is within tolerance of that lot's final average, on every test.
@@ -10,12 +15,19 @@ None.
 4. No bale is lost or sold twice: each is in exactly one lot, or among the leftovers.
 5. A lot holds one brand only, and a clean bale never shares one with a declared bale.
 6. No lot is smaller or larger than the clerk's limits.
-7. Every leftover comes with a reason, and the reason is true.
-8. No leftover could simply be added to a lot of its brand and kind (declared or not).
+7. Every leftover and every withdrawn lot comes with a reason, and the reason is true.
+8. No leftover could simply be added to a new lot of its brand and kind (declared or not).
 9. No bale is sold twice, and no farm is split in two, over a capital letter or a bale number's
    leading zeros. Such a file is refused.
 10. Of a brand's ten or fewer fully tested bales of one kind, no other grouping would leave fewer
-    over. Each kind is counted apart, and a bale that lacks a result isn't counted.
+    over. Each kind is counted apart, and a bale that lacks a result or is in a kept lot isn't
+    counted.
+11. With `--keep` or `--save`, each lot number in a file that's accepted is either printed with
+    exactly the bales that the file gives it, or listed as withdrawn. It's never given to other
+    bales.
+12. A published lot is kept just when it meets every rule of a lot, on this run's results and
+    limits. So a saved file, run with `--keep` and the same limits, keeps every lot.
+13. `--save` never overwrites, and leaves no partly written file. If it fails, no catalog is printed.
 
 ## Other rules that a user would notice
 - A lot's size is counted in bales. Nothing limits its weight.
@@ -30,11 +42,26 @@ None.
 - Declared bales of one brand may share a lot even if they declare different things.
 - A leftover's reason speaks of one lot at most: the one whose averages are nearest to its results.
   That's measured in tolerances, on the test where it's furthest. A test with a tolerance of 0 comes
-  before the others, and is measured in its own unit.
+  before the others, and is measured in its own unit. Of equally near lots, it's the lowest number.
+- A leftover's reason counts kept lots and their bales too. If the nearest lot is kept, suits the
+  bale and has room, the reason says that it's published.
 - Two bales count as "near enough" if they're no more than twice the tolerance apart. A bale
   that lacks a result is never counted.
-- Lots are numbered by brand, with clean lots before declared ones. The order of the file's rows
+- New lots are numbered by brand, with clean lots before declared ones. The order of the file's rows
   doesn't change them, but the order of the `-t` options may. Leftovers are in the file's order.
+- With `--keep`, the bales that are in no kept lot are lotted as if they were the whole file. Their
+  lots are numbered from one above the file's highest number, kept or withdrawn.
+- A withdrawn lot gets the first of these reasons that applies: its first bale that lacks a result,
+  its first declared bale and its first clean one, its size, or the first test that it fails. That
+  names the bale furthest from the exact average, and on a tie the first in the file.
+- A lot number is digits, worth 1 to 999999999. A file is refused if it has anything else there, if a
+  number is on two brands, or if its new lots would pass 999999999. A row's bad lot number is
+  reported before a clash of its names, and a number on two brands after one.
+- With `--keep` or `--save`, `lot` can't be a test or be ignored. Without them it's like any column.
+- A saved file has the text of every other heading and cell, spaces included, and no blank rows. It
+  has a byte-order mark or CR LF line endings if the file that was read had them.
+- If the name given to `--save` is taken, that's reported before any mistake in the file. The file is
+  saved before the catalog is printed, and stays if the printing fails.
 - Headings are matched in any case, spaces around a cell are dropped, and blank rows are skipped.
 - A cell or a heading is read as it looks. Invisible characters are dropped, any run of spaces or
   tabs is one plain space, and an accented letter is the same however it's stored.
