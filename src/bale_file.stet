@@ -2,10 +2,19 @@
 // a lab result, and doesn't guess.
 import csv
 import unicode
-import ./wool { Amount, Bale, LabTest, Reading, Weight }
+import ./wool {
+  Amount, Bale, LabTest, LotNumber, Reading, Weight, max_lot_number, published_lots_have_one_brand,
+}
 
 // The columns that every file has. They can't be tests, and can't be ignored.
 pub const fixed_columns: List<Text> = ["bale", "brand", "weight", "declarations"]
+
+pub const lot_heading = "lot"
+
+// What a column with that heading is for.
+pub type LotColumn =
+  | ordinary   // It's a test or is ignored, like any other.
+  | published  // It has to be there, and gives each bale's published lot.
 
 pub data InvalidFile { line: Int, problem: Problem }
 
@@ -18,8 +27,10 @@ pub type Problem =
   | blank(column: Text)
   | bad_weight(cell: Text)
   | bad_result(test: Text, cell: Text)
+  | bad_lot(cell: Text)
   | respelled_brand(brand: Text, first: Mention)
   | repeated_bale(brand: Text, id: Text, first: Mention)
+  | lot_of_other_brand(lot: LotNumber, first: Mention)
 
 // Where a brand or an id is in the file, and how it's written there.
 pub data Mention { line: Int, spelling: Text }
@@ -36,12 +47,14 @@ pub fn Problem.message(self) -> Text {
       "the weight \"{cell}\" must be above 0 and at most 1000000, with up to 3 decimals"
     :bad_result(test, cell) =>
       "the {test} \"{cell}\" must be a number from -1000000 to 1000000, with up to 3 decimals"
+    :bad_lot(cell) => "the lot \"{cell}\" must be a whole number from 1 to {max_lot_number}"
     :respelled_brand(brand, first) =>
       "the brand {brand} is written {first.spelling} on line {first.line}"
     :repeated_bale(brand, id, first) => {
       other_spelling = if first.spelling == id { "" } else { ", as {first.spelling}" }
       "{brand} bale {id} is already on line {first.line}{other_spelling}"
     }
+    :lot_of_other_brand(lot, first) => "lot {lot} belongs to {first.spelling}, on line {first.line}"
   }
 }
 
@@ -78,11 +91,12 @@ spec fn has_no_clash(bales: [Bale]) -> Bool {
   }
 }
 
-fn check_headings(headings: [Text], tests: [LabTest], ignored: [Text]) {
+fn check_headings(headings: [Text], tests: [LabTest], ignored: [Text], lot_column: LotColumn) {
   named = headings.filter(name => not name.is_empty())
   if Set.of(named).size < named.size { fail Problem.not_csv(:duplicate_column) }
 
-  needed = fixed_columns + tests.map(test => column_key(test.name))
+  var needed = fixed_columns + tests.map(test => column_key(test.name))
+  if lot_column is :published { needed.push(lot_heading) }
   for name in needed {
     if not headings.has(name) { fail Problem.missing_column(name) }
   }
@@ -133,7 +147,17 @@ fn read_declarations(text: Str) -> List<Text> {
   declarations
 }
 
-fn read_bale(row: Row, tests: [LabTest]) -> Bale {
+fn read_lot_number(text: Str) -> LotNumber? { LotNumber.of(try text.parse_digits(10)) }
+
+fn read_published_lot(row: Row, lot_column: LotColumn) -> LotNumber? {
+  if lot_column is :ordinary { return none }
+  text = row.cell(lot_heading)
+  if text.is_empty() { return none }
+  number = read_lot_number(text) else fail Problem.bad_lot(text)
+  number
+}
+
+fn read_bale(row: Row, tests: [LabTest], lot_column: LotColumn) -> Bale {
   if row.cells.size != row.headings.size { fail Problem.not_csv(:wrong_cell_count) }
   for at, text in row.cells {
     // A stray quote would otherwise swallow the bales on the lines below it.
@@ -148,6 +172,7 @@ fn read_bale(row: Row, tests: [LabTest]) -> Bale {
     weight: read_weight(weight) else fail Problem.bad_weight(weight),
     results: tests.map(test => read_result(row.cell(column_key(test.name)), test.name)),
     declarations: read_declarations(row.cell("declarations")),
+    published_lot: read_published_lot(row, lot_column),
   }
 }
 
@@ -160,8 +185,15 @@ fn next_row(edit reader: csv.Reader) -> Bool {
   false
 }
 
-fn read_rows(edit reader: csv.Reader, tests: [LabTest], ignored: [Text]) -> List<Bale> {
-  claim if succeeds { has_no_clash(result) }
+fn read_rows(
+  edit reader: csv.Reader,
+  tests: [LabTest],
+  ignored: [Text],
+  lot_column: LotColumn,
+) -> List<Bale> {
+  claim if succeeds {
+    has_no_clash(result) and published_lots_have_one_brand(result)
+  }
 
   headings: List<Text> = if next_row(edit reader) {
     reader.row.map(name => column_key(name))
@@ -169,9 +201,10 @@ fn read_rows(edit reader: csv.Reader, tests: [LabTest], ignored: [Text]) -> List
     []
   }
 
-  check_headings(headings, tests, ignored)
+  check_headings(headings, tests, ignored, lot_column)
 
   var bales = List<Bale>(), brands = Map<Text, Mention>(), ids = Map<(Text, Text), Mention>()
+  var lot_brands = Map<LotNumber, Mention>()
   while next_row(edit reader) {
     invariant has_no_clash(bales) and every earlier in bales {
       ids.has(bale_key(earlier))
@@ -179,12 +212,23 @@ fn read_rows(edit reader: csv.Reader, tests: [LabTest], ignored: [Text]) -> List
         and first.spelling == earlier.brand
     }
 
-    bale = read_bale(Row { headings, cells: reader.row }, tests)
+    invariant every earlier in bales {
+      if earlier.published_lot is some(lot) {
+        lot_brands.get(lot) is some(first) and first.spelling == earlier.brand
+      }
+    }
+
+    bale = read_bale(Row { headings, cells: reader.row }, tests, lot_column)
     key = bale_key(bale)
     brand = brands.get_or_insert(key.0, Mention { line: reader.line, spelling: bale.brand })
     if brand.spelling != bale.brand { fail Problem.respelled_brand(bale.brand, brand) }
     if ids.get(key) is some(first) { fail Problem.repeated_bale(bale.brand, bale.id, first) }
     ids[key] = Mention { line: reader.line, spelling: bale.id }
+    if bale.published_lot is some(lot) {
+      owner = lot_brands.get_or_insert(lot, Mention { line: reader.line, spelling: bale.brand })
+      if owner.spelling != bale.brand { fail Problem.lot_of_other_brand(lot, owner) }
+    }
+
     bales.push(bale)
   }
 
@@ -192,17 +236,24 @@ fn read_rows(edit reader: csv.Reader, tests: [LabTest], ignored: [Text]) -> List
 }
 
 // Each bale's results are in the order of `tests`. `ignored` names the columns to pass over.
-pub fn read_bales(text: Str, tests: [LabTest], ignored: [Text]) -> List<Bale> {
+pub fn read_bales(
+  text: Str,
+  tests: [LabTest],
+  ignored: [Text],
+  lot_column: LotColumn = :ordinary,
+) -> List<Bale> {
   // A brand and an id name one bale, so none can be sold twice under one name.
   claim if succeeds { result.all_distinct(bale => (bale.brand, bale.id)) }
 
   // Nor can it be sold twice, or its farm be split, under two spellings.
   claim if succeeds { has_no_clash(result) }
 
+  claim if succeeds { published_lots_have_one_brand(result) }
+
   // A `named_reader` would take a blank row for the headings, and refuse one of another length.
   strict = csv.repair(text, ',', csv.Leniency { trim_around_quotes: true })
   var reader = csv.reader(strict, ',')
-  read_rows(edit reader, tests, ignored) catch e {
+  read_rows(edit reader, tests, ignored, lot_column) catch e {
     fail match e {
       csv.ParseError(error) => InvalidFile { line: error.line, problem: :not_csv(error.kind) }
       Problem(problem) => InvalidFile { line: reader.line, problem }

@@ -3,10 +3,12 @@ import ./samples { Sample, Slack, Step, bale, bales_from, micron_limits }
 
 const header = "bale,brand,weight,micron,declarations\n"
 
-fn read_text(text: Str) -> List<Bale> { read_bales(text, micron_limits(1, 1).tests, ["Shed"]) }
+fn read_text(text: Str, lot_column: LotColumn = :ordinary) -> List<Bale> {
+  read_bales(text, micron_limits(1, 1).tests, ["Shed"], lot_column)
+}
 
-fn refusal(text: Str) -> Text {
-  _ = read_text(text) catch e { return "{e.line}: {e.problem.message()}" }
+fn refusal(text: Str, lot_column: LotColumn = :ordinary) -> Text {
+  _ = read_text(text, lot_column) catch e { return "{e.line}: {e.problem.message()}" }
   "accepted"
 }
 
@@ -238,4 +240,52 @@ test "a damaged file is read or refused, and never crashes" (position: u16, new_
   index = Int(position) % input.size
   if new_byte is some(byte) { input[index] = byte } else { input.truncate(index) }
   _ = refusal(input.utf8_lossy())
+}
+
+test "a lot number is digits, and a blank is none" {
+  (cell, lot) = each(
+    ("1", some(1)),
+    ("007", some(7)),
+    (" 12\u{a0}", some(12)),
+    ("999999999", some(999_999_999)),
+    ("0000000000000000000000007", some(7)),
+    ("", none),
+    (" \u{200b}", none),
+  )
+  expect read_text(" LOT,{header}{cell},1,A,100,18,\n", :published)[0].published_lot == lot
+}
+
+test "anything else in the lot column is refused" {
+  cell = each(
+    "4a",
+    "0",
+    "000",
+    "-1",
+    "+1",
+    "1.0",
+    "1e3",
+    "1 000",
+    "1_000",
+    "٧",
+    "1000000000",
+    "18446744073709551623",
+  )
+  expect refusal("lot,{header}4,1,A,100,18,\n{cell},2,A,100,18,\n", :published)
+    == "3: the lot \"{cell}\" must be a whole number from 1 to 999999999"
+}
+
+test "a lot number can't be on two brands" {
+  rows = ",1,B,100,18,\n1,1,A,100,18,\n1,2,A,100,18,\n2,2,B,100,18,\n"
+  expect refusal("lot,{header}{rows}", :published) == "accepted"
+  expect refusal("lot,{header}{rows}\n01,3,B,100,18,\n1,4,B,100,18,\n", :published)
+    == "7: lot 1 belongs to A, on line 3"
+  expect refusal("lot,{header}{rows}1,3,a,100,18,\n", :published)
+    == "6: the brand a is written A on line 3"
+}
+
+test "the lot column is needed for published lots, and is otherwise like any other" {
+  expect refusal(header, :published) == `1: there's no column called "lot"`
+  expect refusal("lot,{header}") == `1: the column "lot" needs either a --tolerance or an --ignore`
+  expect read_bales("lot,{header}4a,1,A,100,18,\n", micron_limits(1, 1).tests, ["lot"])
+    == [bale(18)]
 }

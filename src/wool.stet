@@ -8,12 +8,16 @@ pub type Weight = Amount where 0 < it <= 1_000_000
 pub type Reading = Amount where -1_000_000 <= it <= 1_000_000
 pub type Tolerance = Amount where 0 <= it <= 1_000_000
 
+pub const max_lot_number = 999_999_999
+pub type LotNumber = Int where 1 <= it <= max_lot_number
+
 pub data Bale {
   id: Text,
   brand: Text,
   weight: Weight,
   results: List<Reading?>,  // One for each of the limits' tests, or none if the lab gave no result.
   declarations: List<Text>,
+  published_lot: LotNumber? = none,  // Its lot in an earlier catalog of the sale.
 }
 
 pub data LabTest { name: Text, tolerance: Tolerance }
@@ -49,4 +53,12 @@ pub fn Bale.reading(self, test: Int) -> Reading {
   claim @results.get(test) == some(some(result))
 
   @results[test] else panic("only fully tested bales are compared")
+}
+
+pub spec fn published_lots_have_one_brand(bales: [Bale]) -> Bool {
+  every a in bales {
+    every b in bales {
+      if a.published_lot is not none and a.published_lot == b.published_lot { a.brand == b.brand }
+    }
+  }
 }
