@@ -115,6 +115,28 @@ pub fn find_outlier(bales: [Bale], test: Int, tolerance: Tolerance) -> Int? {
   bales.find_where(bale => not average.is_near(bale.reading(test), tolerance))
 }
 
+// This is |result - average|, multiplied by the total weight.
+spec fn gap_of(bale: Bale, bales: [Bale], test: Int) -> Int {
+  (result_of(bale, test) * weight_of(bales) - weighted_sum_of(bales, test)).abs()
+}
+
+pub spec fn is_furthest(bale: Bale, bales: [Bale], test: Int) -> Bool {
+  every other in bales { gap_of(other, bales, test) <= gap_of(bale, bales, test) }
+}
+
+// Returns the position of the bale that's furthest from the exact average, or the first of several.
+pub fn find_furthest(bales: [Bale], test: Int) -> Int {
+  proved require bales.size > 0 and every bale in bales { bale.has_result(test) }
+  claim never panics
+  claim 0 <= result < bales.size and is_furthest(bales[result], bales, test)
+
+  proof totals_are_bounded(bales, test)
+  average = Average.of(bales, test)
+  bales.find_max_by(
+    bale => (bale.reading(test).units * average.weight - average.weighted_sum).abs()
+  ) else panic("there's at least one bale")
+}
+
 fn declarations_on(bales: [Bale]) -> List<Text> {
   claim every bale in bales {
     every declared in bale.declarations { result.has(declared) }

@@ -179,11 +179,11 @@ fn why_no_lot_is_possible(bale: Bale, peers: [Bale], limits: Limits) -> Reason? 
     has_every_result(bale, limits)
   }
 
-  tests = List.filled_by(limits.tests.size, test => test)
-  missing = tests.filter(test => not bale.has_result(test))
+  missing = bale.missing_tests(limits)
   if not missing.is_empty() { return :untested(missing) }
   if peers.size < limits.min_bales { return :too_few_bales(peers.size) }
 
+  tests = List.filled_by(limits.tests.size, test => test)
   for test in tests {
     count = peers.count(peer => is_near(bale, peer, test, limits))
     if count < limits.min_bales { return :too_few_near(test, count) }

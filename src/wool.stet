@@ -49,6 +49,10 @@ pub fn Bale.is_fully_tested(self, limits: Limits) -> Bool {
   true
 }
 
+pub fn Bale.missing_tests(self, limits: Limits) -> List<Int> {
+  List.filled_by(limits.tests.size, test => test).filter(test => not @has_result(test))
+}
+
 pub fn Bale.reading(self, test: Int) -> Reading {
   claim @results.get(test) == some(some(result))
 
