@@ -1,6 +1,7 @@
 // Turns a plan into a catalog. Whatever the plan says, no bale is lost and no bad lot gets through.
 import ./lots { Lot, is_valid_lot }
-import ./wool { Bale, Limits }
+import ./withdrawals { Withdrawal }
+import ./wool { Bale, Limits, LotNumber }
 
 // For each bale, the index of its lot, or none if it's left over.
 pub data Plan { lot_count: Size, lot_of: List<Size?> }
@@ -34,7 +35,23 @@ pub spec fn Plan.is_valid(self, bales: [Bale], limits: Limits) -> Bool {
     and every index in 0..@lot_count { is_valid_lot(bales_in(index, @lot_of, bales), limits) }
 }
 
-pub data Catalog { lots: List<Lot>, leftovers: List<Bale> }
+// A catalog's lots are in order of number. So those that were kept from an earlier one come first,
+// and then the new ones, which follow on from the highest number that was published.
+pub data Numbering { kept: List<LotNumber> = [], highest: Int = 0 }
+
+pub fn Numbering.is_kept(self, index: Int) -> Bool { index < @kept.size }
+
+pub fn Numbering.number_of(self, index: Int) -> Int {
+  if @is_kept(index) { @kept[index] } else { @highest + 1 + (index - @kept.size) }
+}
+
+pub data Catalog {
+  lots: List<Lot>,
+  leftovers: List<Bale>,
+  numbering: Numbering = Numbering {},
+  withdrawn: List<Withdrawal> = [],
+  is_rerun: Bool = false,
+}
 
 pub spec fn Catalog.times_listed(self, bale: Bale) -> Int {
   @lots.sum(lot => lot.bales.count_of(bale)) + @leftovers.count_of(bale)
@@ -42,10 +59,12 @@ pub spec fn Catalog.times_listed(self, bale: Bale) -> Int {
 
 pub spec fn Catalog.bales(self) -> [Bale] { @lots.flat_map(lot => lot.bales) + @leftovers }
 
-// Whether every lot meets the limits, and no leftover could simply be added to one.
+// Whether every lot meets the limits, and no leftover could simply be added to a new one.
 pub spec fn Catalog.is_finished(self, limits: Limits) -> Bool {
-  every lot in @lots {
-    lot.meets(limits) and every bale in @leftovers { not is_valid_lot(lot.bales + [bale], limits) }
+  every index, lot in @lots {
+    lot.meets(limits)
+      and (@numbering.is_kept(index)
+        or every bale in @leftovers { not is_valid_lot(lot.bales + [bale], limits) })
   }
 }
 
@@ -55,6 +74,7 @@ pub fn Catalog.of(bales: [Bale], plan: Plan, limits: Limits) -> Catalog {
   claim never panics
   claim result.lots.size == plan.lot_count
     and result.leftovers == bales_in(none, plan.lot_of, bales)
+  claim result.numbering == Numbering {} and result.withdrawn.size == 0
   claim every index, lot in result.lots { lot.bales == bales_in(index, plan.lot_of, bales) }
   claim every lot in result.lots { lot.meets(limits) }
   claim every bale: Bale { result.times_listed(bale) == bales.count_of(bale) }

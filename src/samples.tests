@@ -1,4 +1,6 @@
 // Bales and limits for the tests of several modules.
+import random
+import ./grouping { build_catalog }
 import ./wool { Amount, Bale, LabTest, Limits, Reading, Tolerance, Weight }
 
 pub fn bale(
@@ -56,4 +58,41 @@ pub fn SampleLimits.limits(self) -> Limits {
       LabTest { name: "strength", tolerance: Amount.units(1000 * @strength) },
     ],
   }
+}
+
+fn drawn_sample(edit rng: random.Rng) -> Sample {
+  Sample {
+    is_other_brand: rng.below(8),
+    is_declared: rng.below(8),
+    is_untested: rng.below(8),
+    weight: rng.below(7),
+    micron: rng.below(4),
+    strength: rng.below(4),
+  }
+}
+
+// A sale that was published with its lot numbers in any order, all below 100. Since then some of
+// its bales have been changed, some have been moved by hand, and some have arrived late.
+pub fn drawn_rerun(edit rng: random.Rng, limits: Limits) -> List<Bale> {
+  var samples = List.filled_by(rng.below(30), _ => drawn_sample(edit rng))
+  earlier = bales_from(samples)
+  lots = build_catalog(earlier, limits).lots
+  for edit sample in samples {
+    if rng.below(8) == 0 {
+      sample = Sample { ..drawn_sample(edit rng), is_other_brand: sample.is_other_brand }
+    }
+  }
+
+  for _ in 0..rng.below(5) { samples.push(drawn_sample(edit rng)) }
+  var bales = bales_from(samples), numbers = List.filled_by(99, at => at + 1)
+  rng.shuffle(edit numbers)
+  for index, lot in lots {
+    for at, member in earlier {
+      if lot.bales.has(member) or (member.brand == lot.brand and rng.below(100) == 0) {
+        bales[at].published_lot = numbers[index]
+      }
+    }
+  }
+
+  bales
 }
