@@ -2,7 +2,7 @@
 // doesn't depend on the order in which the search tried things.
 part proofs/reasons
 
-import ./catalog { Catalog }
+import ./catalog { Catalog, Numbering }
 import ./lots {
   Lot, all_within_limits, find_outlier, has_every_result, is_valid_lot, is_within, result_of,
   share_pool, weight_of,
@@ -18,6 +18,7 @@ pub type Reason =
   | too_few_near_on_all_tests(count: Int)
   // With these, the search found no place for it.
   | nearest_lot_is_full(lot: Int)
+  | nearest_lot_is_published(lot: Int)
   | upsets_nearest_lot(lot: Int, test: Int, outlier_id: Text)
   | no_lot_found
 
@@ -87,12 +88,25 @@ pub spec fn is_drawn_from(group: [Bale], bales: [Bale]) -> Bool {
   every bale in group { group.count_of(bale) <= bales.count_of(bale) }
 }
 
-// What the next two assert about a bale and the lot at `index`.
-pub spec fn Reason.rules_out_lot(self, bale: Bale, lot: Lot, index: Int, limits: Limits) -> Bool {
+// What the next three assert about a bale and the lot at `index`.
+pub spec fn Reason.rules_out_lot(
+  self,
+  bale: Bale,
+  lot: Lot,
+  index: Int,
+  numbering: Numbering,
+  limits: Limits,
+) -> Bool {
   joined = [bale] + lot.bales
   match self {
     :nearest_lot_is_full(named) => {
       named == index and lot.bales.size == limits.max_bales and all_within_limits(joined, limits)
+    }
+    :nearest_lot_is_published(named) => {
+      named == index
+        and numbering.is_kept(index)
+        and lot.bales.size < limits.max_bales
+        and all_within_limits(joined, limits)
     }
     :upsets_nearest_lot(named, test, outlier_id) => {
       named == index and 0 <= test < limits.tests.size and any outlier in joined {
@@ -109,11 +123,13 @@ pub spec fn Reason.is_true_of(self, bale: Bale, catalog: Catalog, limits: Limits
   match self {
     :untested(_) | :too_few_bales(_) | :too_few_near(_, _) | :too_few_near_on_all_tests(_) =>
       @rules_out_any_lot(bale, peers_of(bale, catalog.bales(), limits), limits)
-    :nearest_lot_is_full(index) | :upsets_nearest_lot(index, _, _) => {
+    :nearest_lot_is_full(index)
+        | :nearest_lot_is_published(index)
+        | :upsets_nearest_lot(index, _, _) => {
       has_every_result(bale, limits)
         and catalog.lots.get(index) is some(lot)
         and is_pool_of(lot, bale)
-        and @rules_out_lot(bale, lot, index, limits)
+        and @rules_out_lot(bale, lot, index, catalog.numbering, limits)
     }
     :no_lot_found => every lot in catalog.lots { not is_pool_of(lot, bale) }
   }
@@ -215,11 +231,17 @@ fn distance(bale: Bale, lot: Lot, limits: Limits) -> (Int, F64) {
 }
 
 // Tolerance comes before size, so that a lot is only called full if more room would have helped.
-fn why_not_in_lot(bale: Bale, lot: Lot, index: Int, limits: Limits) -> Reason {
+fn why_not_in_lot(
+  bale: Bale,
+  lot: Lot,
+  index: Int,
+  numbering: Numbering,
+  limits: Limits,
+) -> Reason {
   proved require lot.meets(limits) and is_pool_of(lot, bale) and has_every_result(bale, limits)
-  proved require not is_valid_lot(lot.bales + [bale], limits)
+  proved require numbering.is_kept(index) or not is_valid_lot(lot.bales + [bale], limits)
   claim never panics
-  claim result.rules_out_lot(bale, lot, index, limits)
+  claim result.rules_out_lot(bale, lot, index, numbering, limits)
 
   joined = [bale] + lot.bales
   for test, lab_test in limits.tests {
@@ -228,8 +250,9 @@ fn why_not_in_lot(bale: Bale, lot: Lot, index: Int, limits: Limits) -> Reason {
     }
   }
 
-  if lot.bales.size < limits.max_bales { panic("the search left out a bale that fits a lot") }
-  :nearest_lot_is_full(index)
+  if lot.bales.size == limits.max_bales { return :nearest_lot_is_full(index) }
+  if not numbering.is_kept(index) { panic("the search left out a bale that fits a lot") }
+  :nearest_lot_is_published(index)
 }
 
 fn reason_for(bale: Bale, peers: Peers, catalog: Catalog, limits: Limits) -> Reason {
@@ -239,9 +262,11 @@ fn reason_for(bale: Bale, peers: Peers, catalog: Catalog, limits: Limits) -> Rea
   claim result.is_true_of(bale, catalog, limits)
 
   if why_no_lot_is_possible(bale, peers.bales, limits) is some(reason) { return reason }
+
+  // Of equally near lots this takes the first, which has the lowest number.
   nearest = peers.lots.min_by(index => distance(bale, catalog.lots[index], limits))
     else return :no_lot_found
-  why_not_in_lot(bale, catalog.lots[nearest], nearest, limits)
+  why_not_in_lot(bale, catalog.lots[nearest], nearest, catalog.numbering, limits)
 }
 
 // Returns a reason for each leftover, in the same order.

@@ -1,7 +1,8 @@
 import random
 import ./grouping { build_catalog }
-import ./samples { Sample, SampleLimits, bale, bales_from, micron_limits }
-import ./wool { Amount, LabTest }
+import ./reruns { rebuild_catalog }
+import ./samples { Sample, SampleLimits, bale, bales_from, drawn_rerun, micron_limits }
+import ./wool { Amount, LabTest, LotNumber, Reading }
 
 fn reasons_for(bales: [Bale], limits: Limits) -> List<Reason> {
   explain(build_catalog(bales, limits), limits)
@@ -114,10 +115,7 @@ fn can_complete(group: [Bale], others: [Bale], limits: Limits) -> Bool {
   false
 }
 
-test "every reason is true" (samples: List<Sample>, sample_limits: SampleLimits) {
-  bales = bales_from(samples.first_items(12))
-  limits = sample_limits.limits()
-  catalog = build_catalog(bales, limits)
+fn expect_true_reasons(catalog: Catalog, bales: [Bale], limits: Limits) {
   for at, reason in explain(catalog, limits) {
     leftover = catalog.leftovers[at]
     others = bales.filter(other => other != leftover and other.pool() == leftover.pool())
@@ -130,6 +128,11 @@ test "every reason is true" (samples: List<Sample>, sample_limits: SampleLimits)
         joined = catalog.lots[index].bales + [leftover]
         expect joined.size == limits.max_bales + 1
         expect Lot.of(joined, Limits { ..limits, max_bales: joined.size }) is not none
+      }
+      :nearest_lot_is_published(index) => {
+        lot = catalog.lots[index]
+        expect lot.bales.all(member => member.published_lot == catalog.numbering.number_of(index))
+        expect Lot.of(lot.bales + [leftover], limits) is not none
       }
       :upsets_nearest_lot(index, test, outlier_id) => {
         joined = catalog.lots[index].bales + [leftover]
@@ -144,4 +147,43 @@ test "every reason is true" (samples: List<Sample>, sample_limits: SampleLimits)
       :no_lot_found => expect catalog.lots.all(lot => lot.bales[0].pool() != leftover.pool())
     }
   }
+}
+
+test "every reason is true" (samples: List<Sample>, sample_limits: SampleLimits) {
+  bales = bales_from(samples.first_items(12))
+  limits = sample_limits.limits()
+  expect_true_reasons(build_catalog(bales, limits), bales, limits)
+}
+
+test "every reason is true in a rerun" (seed: u32, sample_limits: SampleLimits) {
+  var rng = random.new(seed)
+  limits = sample_limits.limits()
+  bales = drawn_rerun(edit rng, limits).first_items(12)
+  expect_true_reasons(rebuild_catalog(bales, limits), bales, limits)
+}
+
+fn published_pair(lot: LotNumber, micron: Reading) -> List<Bale> {
+  List.filled(2, Bale { ..bale(micron), published_lot: lot })
+}
+
+fn rerun_reasons(bales: [Bale], max_bales: Int) -> List<Reason> {
+  limits = micron_limits(2, max_bales)
+  explain(rebuild_catalog(bales, limits), limits)
+}
+
+test "a kept lot is only called published if it suits the bale and has room" {
+  lot = published_pair(7, 18)
+  expect rerun_reasons(lot + [bale(18)], 3) == [:nearest_lot_is_published(0)]
+  expect rerun_reasons(lot + [bale(18)], 2) == [:nearest_lot_is_full(0)]
+  expect rerun_reasons(lot + [bale(19.9, id: "late")], 3) == [:upsets_nearest_lot(0, 0, "late")]
+}
+
+test "of equally near lots, the one with the lowest number is named" {
+  (first, second) = each((9, 2), (2, 9))
+  bales = published_pair(first, 18) + published_pair(second, 19) + [bale(18.5)]
+  expect rerun_reasons(bales, 3) == [:nearest_lot_is_published(0)]
+
+  // Here the tie is between a kept lot and a new one.
+  expect rerun_reasons(published_pair(9, 18) + List.filled(3, bale(18)), 2)
+    == [:nearest_lot_is_full(0)]
 }

@@ -1,9 +1,10 @@
 // Writes the catalog as text for people to read.
 import printf { replace_control_chars }
-import ./catalog { Catalog }
+import ./catalog { Catalog, Numbering }
 import ./columns { Alignment, is_row }
 import ./lots { Lot }
 import ./reasons { Reason }
+import ./withdrawals { Fault, Withdrawal }
 import ./wool { Amount, Bale, Limits }
 
 fn number(amount: Amount) -> Text { amount.text().without_trailing_zeros() }
@@ -67,28 +68,51 @@ fn lot_table(lot: Lot, limits: Limits) -> List<Text> {
   columns.lay_out(rows, [Alignment.left] + numbers + [Alignment.left])
 }
 
-fn lot_lines(lot: Lot, index: Int, limits: Limits) -> List<Text> {
+fn lot_lines(lot: Lot, lot_number: Int, limits: Limits) -> List<Text> {
   claim every bale in lot.bales {
     every declared in bale.declarations { result.has(declaration_line(declared)) }
   }
 
   // A heading, the lot's own declarations and its table, and nothing else.
   claim result.size > lot.declarations.size
-  claim result[0] == "Lot {index + 1}: {lot.brand}, {lot.bales.size.with_noun("bale", "bales")}"
+  claim result[0] == "Lot {lot_number}: {lot.brand}, {lot.bales.size.with_noun("bale", "bales")}"
   claim every at, declared in lot.declarations { result[1 + at] == declaration_line(declared) }
   claim result[1 + lot.declarations.size..] == lot_table(lot, limits)
 
-  var lines: List<Text> = ["Lot {index + 1}: {lot.brand}, {bale_count(lot.bales.size)}"]
+  var lines: List<Text> = ["Lot {lot_number}: {lot.brand}, {bale_count(lot.bales.size)}"]
   for declared in lot.declarations { lines.push(declaration_line(declared)) }
   lines + lot_table(lot, limits)
 }
 
-fn reason_text(reason: Reason, bale: Bale, limits: Limits) -> Text {
+fn test_names(tests: [Int], limits: Limits) -> Text {
+  tests.map(test => limits.tests[test].name).join(", ")
+}
+
+fn fault_text(fault: Fault, limits: Limits) -> Text {
+  match fault {
+    :untested(id, tests) => "Bale {id} has no result for {test_names(tests, limits)}."
+    :mixed(declared_id, clean_id) => "Bale {declared_id} is declared, and bale {clean_id} isn't."
+    :wrong_size(count) =>
+      "It has {bale_count(count)}, and a lot needs {limits.min_bales} to {limits.max_bales}."
+    :out_of_tolerance(id, test) => {
+      lab_test = limits.tests[test]
+      "Bale {id} is more than {number(lab_test.tolerance)} from the average {lab_test.name}."
+    }
+  }
+}
+
+fn withdrawal_lines(withdrawal: Withdrawal, limits: Limits) -> List<Text> {
+  [
+    "Withdrawn: lot {withdrawal.number}, {withdrawal.brand}",
+    "  {fault_text(withdrawal.fault, limits)}",
+  ]
+}
+
+fn reason_text(reason: Reason, bale: Bale, numbering: Numbering, limits: Limits) -> Text {
   kind = if bale.pool().is_declared { "declared" } else { "undeclared" }
   needs = "A lot needs {bale_count(limits.min_bales)}"
   match reason {
-    :untested(tests) =>
-      "It has no result for {tests.map(test => limits.tests[test].name).join(", ")}."
+    :untested(tests) => "It has no result for {test_names(tests, limits)}."
     :too_few_bales(count) => "{needs}, and its brand has only {count} {kind} and fully tested."
     :too_few_near(test, count) => {
       "Its {limits.tests[test].name} of {number(bale.reading(test))} is too far from its brand's "
@@ -99,11 +123,12 @@ fn reason_text(reason: Reason, bale: Bale, limits: Limits) -> Text {
         + "bales. {needs}, and {near_count(count)} near enough to join it."
     }
     :nearest_lot_is_full(lot) =>
-      "It suits lot {lot + 1}, but that's full, and no new lot was found for it."
+      "It suits lot {numbering.number_of(lot)}, but that's full, and no new lot was found for it."
+    :nearest_lot_is_published(lot) => "It suits lot {numbering.number_of(lot)}, but that's published, and no new lot was found for it."
     :upsets_nearest_lot(lot, test, outlier_id) => {
       lab_test = limits.tests[test]
       outlier = if outlier_id == bale.id { "it" } else { "bale {outlier_id}" }
-      "If it joined lot {lot + 1}, the nearest, {outlier} would be more than "
+      "If it joined lot {numbering.number_of(lot)}, the nearest, {outlier} would be more than "
         + "{number(lab_test.tolerance)} from the average {lab_test.name}. No new lot was found for it."
     }
     :no_lot_found => {
@@ -122,29 +147,38 @@ fn near_count(count: Int) -> Text {
   }
 }
 
-fn leftover_lines(bale: Bale, reason: Reason, limits: Limits) -> List<Text> {
+fn leftover_lines(bale: Bale, reason: Reason, numbering: Numbering, limits: Limits) -> List<Text> {
   claim every declared in bale.declarations { result.has(declaration_line(declared)) }
 
   // A heading, the bale's own declarations and its reason, and nothing else.
   claim result.size == bale.declarations.size + 2
   claim result[0] == "Leftover: {bale.brand} bale {bale.id}, weight {number(bale.weight)}"
   claim every at, declared in bale.declarations { result[1 + at] == declaration_line(declared) }
-  claim result[result.size - 1] == "  {reason_text(reason, bale, limits)}"
+  claim result[result.size - 1] == "  {reason_text(reason, bale, numbering, limits)}"
 
   var lines: List<Text> = ["Leftover: {bale.brand} bale {bale.id}, weight {number(bale.weight)}"]
   for declared in bale.declarations { lines.push(declaration_line(declared)) }
-  lines.push("  {reason_text(reason, bale, limits)}")
+  lines.push("  {reason_text(reason, bale, numbering, limits)}")
   lines
 }
 
 fn summary_lines(catalog: Catalog, limits: Limits) -> List<Text> {
   in_lots = catalog.lots.sum(lot => lot.bales.size)
   tolerances = limits.tests.map(test => "{test.name} {number(test.tolerance)}")
-  [
+  var lines: List<Text> = [
     "{bale_count(in_lots + catalog.leftovers.size)}: {in_lots.with_commas()} in "
       + "{catalog.lots.size.with_noun("lot", "lots")}, {catalog.leftovers.size.with_commas()} left over",
     "Bales per lot: {limits.min_bales} to {limits.max_bales}. Tolerances: {tolerances.join(", ")}.",
   ]
+  if catalog.is_rerun {
+    kept = catalog.numbering.kept.size
+    lines.push(
+      "Lots: {kept.with_commas()} kept, {catalog.withdrawn.size.with_commas()} withdrawn, "
+        + "{(catalog.lots.size - kept).with_commas()} new."
+    )
+  }
+
+  lines
 }
 
 // The file's text came from growers, so it mustn't be able to move the cursor and hide a line.
@@ -162,31 +196,59 @@ fn paragraph(lines: [Text]) -> Text {
   printed.join("")
 }
 
-// The summary, and then one paragraph for each lot and for each leftover.
+// The summary, and then one paragraph for each withdrawn lot, each lot and each leftover.
 fn paragraphs(catalog: Catalog, why: [Reason], limits: Limits) -> List<Text> {
   proved require why.size == catalog.leftovers.size
-  claim result.size == 1 + catalog.lots.size + catalog.leftovers.size
+  spec first_lot = 1 + catalog.withdrawn.size
+  claim result.size == first_lot + catalog.lots.size + catalog.leftovers.size
   claim result[0] == paragraph(summary_lines(catalog, limits))
+  claim every at, withdrawal in catalog.withdrawn {
+    result[1 + at] == paragraph(withdrawal_lines(withdrawal, limits))
+  }
+
   claim every index, lot in catalog.lots {
-    result[1 + index] == paragraph(lot_lines(lot, index, limits))
+    result[first_lot + index]
+      == paragraph(lot_lines(lot, catalog.numbering.number_of(index), limits))
   }
 
   claim every at, bale in catalog.leftovers {
-    result[1 + catalog.lots.size + at] == paragraph(leftover_lines(bale, why[at], limits))
+    result[first_lot + catalog.lots.size + at]
+      == paragraph(leftover_lines(bale, why[at], catalog.numbering, limits))
   }
 
   // These carry each paragraph's lines through to the claims of `catalog_text`.
-  claim every index, lot in catalog.lots { shows(result[1 + index], lot_lines(lot, index, limits)) }
-  claim every at, bale in catalog.leftovers {
-    shows(result[1 + catalog.lots.size + at], leftover_lines(bale, why[at], limits))
+  claim every index, lot in catalog.lots {
+    shows(result[first_lot + index], lot_lines(lot, catalog.numbering.number_of(index), limits))
   }
 
-  claim every index, lot in catalog.lots { lot_lines(lot, index, limits) returns _ }
-  claim every at, bale in catalog.leftovers { leftover_lines(bale, why[at], limits) returns _ }
+  claim every at, bale in catalog.leftovers {
+    shows(
+      result[first_lot + catalog.lots.size + at],
+      leftover_lines(bale, why[at], catalog.numbering, limits),
+    )
+  }
+
+  claim every index, lot in catalog.lots {
+    lot_lines(lot, catalog.numbering.number_of(index), limits) returns _
+  }
+
+  claim every at, bale in catalog.leftovers {
+    leftover_lines(bale, why[at], catalog.numbering, limits) returns _
+  }
 
   var texts: List<Text> = [paragraph(summary_lines(catalog, limits))]
-  for index, lot in catalog.lots { texts.push(paragraph(lot_lines(lot, index, limits))) }
-  for at, bale in catalog.leftovers { texts.push(paragraph(leftover_lines(bale, why[at], limits))) }
+  for withdrawal in catalog.withdrawn {
+    texts.push(paragraph(withdrawal_lines(withdrawal, limits)))
+  }
+
+  for index, lot in catalog.lots {
+    texts.push(paragraph(lot_lines(lot, catalog.numbering.number_of(index), limits)))
+  }
+
+  for at, bale in catalog.leftovers {
+    texts.push(paragraph(leftover_lines(bale, why[at], catalog.numbering, limits)))
+  }
+
   texts
 }
 
@@ -195,9 +257,15 @@ pub fn catalog_text(catalog: Catalog, limits: Limits) -> Text {
   claim result == paragraphs(catalog, reasons.explain(catalog, limits), limits).join("\n")
 
   // However the page is put together, a buyer can find every line of each lot and leftover on it.
-  claim every index, lot in catalog.lots { shows(result, lot_lines(lot, index, limits)) }
+  claim every index, lot in catalog.lots {
+    shows(result, lot_lines(lot, catalog.numbering.number_of(index), limits))
+  }
+
   claim every at, bale in catalog.leftovers {
-    shows(result, leftover_lines(bale, reasons.explain(catalog, limits)[at], limits))
+    shows(
+      result,
+      leftover_lines(bale, reasons.explain(catalog, limits)[at], catalog.numbering, limits),
+    )
   }
 
   // Above all, nothing that a grower declared is left off it.
@@ -216,7 +284,10 @@ pub fn catalog_text(catalog: Catalog, limits: Limits) -> Text {
   }
 
   texts = paragraphs(catalog, reasons.explain(catalog, limits), limits)
-  prove every index, lot in catalog.lots { shows(texts.join("\n"), lot_lines(lot, index, limits)) }
+  prove every index, lot in catalog.lots {
+    shows(texts.join("\n"), lot_lines(lot, catalog.numbering.number_of(index), limits))
+  }
+
   texts.join("\n")
 }
 

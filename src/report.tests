@@ -45,7 +45,9 @@ test "large counts have commas" {
     == "2,000 bales: 1,000 in 1,000 lots, 1,000 left over"
 }
 
-fn worded(reason: Reason) -> Text { reason_text(reason, bale(22, id: "7"), micron_limits(4, 6)) }
+fn worded(reason: Reason) -> Text {
+  reason_text(reason, bale(22, id: "7"), Numbering {}, micron_limits(4, 6))
+}
 
 test "each reason is put in words" {
   expect worded(:too_few_bales(3))
@@ -69,15 +71,15 @@ test "a reason names the right tests, and the right kind of bale" {
   var limits = micron_limits(3, 6)
   limits.tests.push(LabTest { name: "strength", tolerance: 4.5 })
   declared = Bale { ..bale(0, declared: "twine"), results: [18, 40] }
-  expect reason_text(:untested([0, 1]), declared, limits)
+  expect reason_text(:untested([0, 1]), declared, Numbering {}, limits)
     == "It has no result for micron, strength."
-  expect reason_text(:too_few_near(1, 2), declared, limits)
+  expect reason_text(:too_few_near(1, 2), declared, Numbering {}, limits)
     == "Its strength of 40 is too far from its brand's other declared and fully tested bales. "
       + "A lot needs 3 bales, and only 1 is near enough to join it."
-  expect reason_text(:upsets_nearest_lot(0, 1, "3"), declared, limits)
+  expect reason_text(:upsets_nearest_lot(0, 1, "3"), declared, Numbering {}, limits)
     == "If it joined lot 1, the nearest, bale 3 would be more than 4.5 from the average strength. "
       + "No new lot was found for it."
-  expect reason_text(:no_lot_found, declared, limits)
+  expect reason_text(:no_lot_found, declared, Numbering {}, limits)
     == "A lot needs 3 bales, and no such group of its brand's declared bales was found with every "
       + "bale within tolerance of the average."
 }
@@ -127,4 +129,29 @@ test "a direction mark in a table is shown, so two ids can't look the same" {
 
 test "a number is printed exactly" (units: Int) {
   expect Amount.read(number(Amount.units(units))) == Amount.units(units)
+}
+
+test "a reason names a lot by its number" {
+  numbering = Numbering { kept: [4, 1000], highest: 2000 }
+  reasons: List<Reason> = [
+    :nearest_lot_is_published(1),
+    :nearest_lot_is_full(0),
+    :upsets_nearest_lot(3, 0, "1"),
+  ]
+  expect reasons.map(reason => reason_text(reason, bale(22), numbering, micron_limits(4, 6))) == [
+    "It suits lot 1000, but that's published, and no new lot was found for it.",
+    "It suits lot 4, but that's full, and no new lot was found for it.",
+    "If it joined lot 2002, the nearest, it would be more than 1 from the average micron. "
+      + "No new lot was found for it.",
+  ]
+}
+
+test "each fault of a withdrawn lot is put in words" {
+  var limits = micron_limits(2, 6)
+  limits.tests.push(LabTest { name: "strength", tolerance: 4.5 })
+  expect fault_text(:untested("5", [1]), limits) == "Bale 5 has no result for strength."
+  expect fault_text(:mixed("5", "6"), limits) == "Bale 5 is declared, and bale 6 isn't."
+  expect fault_text(:wrong_size(7), limits) == "It has 7 bales, and a lot needs 2 to 6."
+  expect fault_text(:out_of_tolerance("6", 1), limits)
+    == "Bale 6 is more than 4.5 from the average strength."
 }
