@@ -3,10 +3,14 @@ import cli
 import io
 import system
 import unicode
-import ./bale_file { column_key, fixed_columns }
+import ./bale_file { LotColumn, column_key, fixed_columns, lot_heading }
+import ./catalog { Catalog }
 import ./grouping
 import ./report
-import ./wool { Amount, LabTest, Limits, Tolerance }
+import ./reruns
+import ./wool {
+  Amount, Bale, LabTest, Limits, Tolerance, max_lot_number, published_lots_have_one_brand,
+}
 
 // Groups wool bales into auction lots, and prints the catalog and the leftovers.
 data Options {
@@ -15,12 +19,17 @@ data Options {
   max_bales: BaleCount,  // the most bales in a lot
   tolerances: List<(Text, Text)>,  // how far a bale may be from its lot's average; one per test
   ignored: List<Text>,  // a column that isn't a test
+  keep: Bool,  // keep the published lots that the file's lot column gives
 } where min_bales <= max_bales, "--min-bales is above --max-bales"
 
 type BaleCount = Int where it >= 1, "has to be at least 1"
 
 Options is cli.Cli {
   file as "FILE", tolerances as "-t --tolerance TEST=AMOUNT", ignored as "--ignore COLUMN"
+}
+
+fn Options.lot_column(self) -> LotColumn {
+  if @keep { :published } else { :ordinary }
 }
 
 data Failure { exit_code: u8, message: Text }
@@ -30,7 +39,7 @@ fn bad_option(message: Str) -> Failure { Failure { exit_code: 2, message } }
 fn read_tolerance(text: Str) -> Tolerance? { Tolerance.of(try Amount.read(text.trim())) }
 
 // A column can have only one role, so that no tolerance is silently overridden or ignored.
-fn check_column_names(names: [Text]) {
+fn check_column_names(names: [Text], lot_column: LotColumn) {
   var seen = Set<Text>()
   for name in names {
     key = column_key(name)
@@ -38,7 +47,7 @@ fn check_column_names(names: [Text]) {
       fail bad_option("--tolerance and --ignore need a column's name")
     }
 
-    if fixed_columns.has(key) {
+    if fixed_columns.has(key) or (key == lot_heading and lot_column is not :ordinary) {
       fail bad_option("the column \"{name}\" can't be a test or be ignored")
     }
 
@@ -58,18 +67,30 @@ fn read_limits(options: Options) -> Limits {
     fail bad_option("each test needs a --tolerance, such as micron=0.5")
   }
 
-  check_column_names(tests.map(test => test.name) + options.ignored)
+  check_column_names(tests.map(test => test.name) + options.ignored, options.lot_column())
   Limits { min_bales: options.min_bales, max_bales: options.max_bales, tests }
+}
+
+fn catalog_of(bales: [Bale], limits: Limits, should_keep: Bool) -> Catalog {
+  proved require published_lots_have_one_brand(bales)
+
+  if not should_keep { return grouping.build_catalog(bales, limits) }
+  reruns.rebuild_catalog(bales, limits) catch e {
+    fail Failure {
+      exit_code: 1,
+      message: "the highest lot is {e.highest}, so {e.new_lots.with_noun("new lot", "new lots")} would pass {max_lot_number}",
+    }
+  }
 }
 
 fn run(options: Options) {
   // What's printed is the catalog of the bales that were read, for the clerk's limits.
   claim if succeeds {
     any read_limits(_) returned limits {
-      any bale_file.read_bales(_, tests, _) returned bales {
+      any bale_file.read_bales(_, tests, _, _) returned bales {
         tests == limits.tests
           and io.printed()
-            == report.catalog_text(grouping.build_catalog(bales, limits), limits).bytes
+            == report.catalog_text(catalog_of(bales, limits, options.keep), limits).bytes
       }
     }
   }
@@ -81,11 +102,11 @@ fn run(options: Options) {
 
   text = input.utf8()
     else fail Failure { exit_code: 1, message: "the file isn't UTF-8. Save it as \"CSV UTF-8\"" }
-  bales = bale_file.read_bales(text, limits.tests, options.ignored) catch e {
+  bales = bale_file.read_bales(text, limits.tests, options.ignored, options.lot_column()) catch e {
     fail Failure { exit_code: 1, message: "line {e.line}: {e.problem.message()}" }
   }
 
-  output = report.catalog_text(grouping.build_catalog(bales, limits), limits)
+  output = report.catalog_text(catalog_of(bales, limits, options.keep), limits)
   io.with_stdout(add => add(output)) catch e {
     fail Failure { exit_code: 3, message: "the catalog is incomplete: {e}" }
   }

@@ -271,3 +271,195 @@ test "untested bales and those of the other kind don't stop a clip from counting
     """
   expect_catalog("--min-bales 4 --max-bales 12", rows, stdout)
 }
+
+const sale_limits = "--min-bales 2 --max-bales 4 -t micron=0.5 -t strength=4"
+const lot_header = "lot,bale,brand,weight,micron,strength,declarations\n"
+
+fn rerun(sale: Str) -> CommandResult { run_command("- {sale_limits} --keep", input: sale) }
+
+test "late bales get new lots, and leave the published ones alone" with scenarios {
+  sale = """
+    bale,brand,lot,weight,micron,strength,declarations
+    1,GLENROY,007,192,18.2,38,
+    2,GLENROY,7,185,18.6,41,
+    1,KIA ORA,2,195,20.1,35,
+    2,KIA ORA,2,190,20.3,36,
+    3,KIA ORA,,180,20.2,37,
+    3,GLENROY,,198,18.4,36,
+    4,GLENROY,,170,18.3,39,
+    1,ARDEN,,201,17.4,33,
+    2,ARDEN,,199,17.6,34,
+
+    """
+  stdout = """
+    9 bales: 8 in 4 lots, 1 left over
+    Bales per lot: 2 to 4. Tolerances: micron 0.5, strength 4.
+    Lots: 2 kept, 0 withdrawn, 2 new.
+
+    Lot 2: KIA ORA, 2 bales
+      bale       weight  micron  strength
+      1             195  20.1      35
+      2             190  20.3      36
+      whole lot     385  20.199    35.494
+
+    Lot 7: GLENROY, 2 bales
+      bale       weight  micron  strength
+      1             192  18.2      38
+      2             185  18.6      41
+      whole lot     377  18.396    39.472
+
+    Lot 8: ARDEN, 2 bales
+      bale       weight  micron  strength
+      1             201    17.4    33
+      2             199    17.6    34
+      whole lot     400    17.5    33.498
+
+    Lot 9: GLENROY, 2 bales
+      bale       weight  micron  strength
+      3             198  18.4      36
+      4             170  18.3      39
+      whole lot     368  18.354    37.386
+
+    Leftover: KIA ORA bale 3, weight 180
+      It suits lot 2, but that's published, and no new lot was found for it.
+
+    """
+  with_tool(() => { expect rerun(sale) == CommandResult { stdout } })
+}
+
+test "a retest withdraws its lot, whose number isn't used again" with scenarios {
+  sale = """
+    lot,bale,brand,weight,micron,strength,declarations
+    1,1,GLENROY,192,21,38,
+    1,2,GLENROY,185,21.4,41,
+    2,3,GLENROY,198,18.2,36,
+    2,4,GLENROY,170,18.4,39,
+    2,5,GLENROY,188,19.9,37,
+
+    """
+  stdout = """
+    5 bales: 4 in 2 lots, 1 left over
+    Bales per lot: 2 to 4. Tolerances: micron 0.5, strength 4.
+    Lots: 1 kept, 1 withdrawn, 1 new.
+
+    Withdrawn: lot 2, GLENROY
+      Bale 5 is more than 0.5 from the average micron.
+
+    Lot 1: GLENROY, 2 bales
+      bale       weight  micron  strength
+      1             192  21        38
+      2             185  21.4      41
+      whole lot     377  21.196    39.472
+
+    Lot 3: GLENROY, 2 bales
+      bale       weight  micron  strength
+      3             198  18.2      36
+      4             170  18.4      39
+      whole lot     368  18.292    37.386
+
+    Leftover: GLENROY bale 5, weight 188
+      Its micron of 19.9 is too far from its brand's other undeclared and fully tested bales. A lot needs 2 bales, and none is near enough to join it.
+
+    """
+  with_tool(() => { expect rerun(sale) == CommandResult { stdout } })
+}
+
+test "each withdrawn lot is listed with its reason, in order of number" with scenarios {
+  sale = """
+    lot,bale,brand,weight,micron,strength,declarations
+    12,1,ARDEN,201,17.4,33,
+    12,2,ARDEN,199,,,
+    12,3,ARDEN,190,17.5,35,baling twine
+    5,1,GLENROY,192,18.2,38,
+    5,2,GLENROY,185,18.6,41,dark fibers
+    5,3,GLENROY,198,18.4,36,
+    9,1,KIA ORA,195,20.1,35,
+    3,2,KIA ORA,190,20.3,36,dark fibers
+    3,3,KIA ORA,180,20.2,37,dark fibers; branding paint
+
+    """
+  stdout = """
+    9 bales: 4 in 2 lots, 5 left over
+    Bales per lot: 2 to 4. Tolerances: micron 0.5, strength 4.
+    Lots: 1 kept, 3 withdrawn, 1 new.
+
+    Withdrawn: lot 5, GLENROY
+      Bale 2 is declared, and bale 1 isn't.
+
+    Withdrawn: lot 9, KIA ORA
+      It has 1 bale, and a lot needs 2 to 4.
+
+    Withdrawn: lot 12, ARDEN
+      Bale 2 has no result for micron, strength.
+
+    Lot 3: KIA ORA, 2 bales
+      DECLARED: dark fibers
+      DECLARED: branding paint
+      bale       weight  micron  strength  declarations
+      2             190  20.3      36      dark fibers
+      3             180  20.2      37      dark fibers; branding paint
+      whole lot     370  20.251    36.486
+
+    Lot 13: GLENROY, 2 bales
+      bale       weight  micron  strength
+      1             192  18.2      38
+      3             198  18.4      36
+      whole lot     390  18.302    36.985
+
+    Leftover: ARDEN bale 1, weight 201
+      A lot needs 2 bales, and its brand has only 1 undeclared and fully tested.
+
+    Leftover: ARDEN bale 2, weight 199
+      It has no result for micron, strength.
+
+    Leftover: ARDEN bale 3, weight 190
+      DECLARED: baling twine
+      A lot needs 2 bales, and its brand has only 1 declared and fully tested.
+
+    Leftover: GLENROY bale 2, weight 185
+      DECLARED: dark fibers
+      A lot needs 2 bales, and its brand has only 1 declared and fully tested.
+
+    Leftover: KIA ORA bale 1, weight 195
+      A lot needs 2 bales, and its brand has only 1 undeclared and fully tested.
+
+    """
+  with_tool(() => { expect rerun(sale) == CommandResult { stdout } })
+}
+
+test "a mistake in the lot column exits with 1" with scenarios {
+  (rows, message) = each(
+    (
+      "1,1,GLENROY,192,18.2,38,\n1,2,GLENROY,185,18.6,41,\n01,1,KIA ORA,195,18.4,39,\n",
+      "line 4: lot 1 belongs to GLENROY, on line 2",
+    ),
+    (
+      "4,1,GLENROY,192,18.2,38,\n4a,2,GLENROY,185,18.6,41,\n",
+      `line 3: the lot "4a" must be a whole number from 1 to 999999999`,
+    ),
+    (
+      "999999999,1,GLENROY,192,18.2,38,\n,2,GLENROY,185,18.6,41,\n",
+      "the highest lot is 999999999, so 1 new lot would pass 999999999",
+    ),
+  )
+  with_tool(() => { expect rerun(lot_header + rows) == refused(1, message) })
+}
+
+test "--keep needs a lot column, which may be blank" with scenarios {
+  with_tool(() => {
+    expect run_command("bales.csv {options} --keep")
+      == refused(1, `line 1: there's no column called "lot"`)
+    expect rerun("{lot_header},1,A,100,18,30,\n,2,A,100,18,30,\n").stdout
+      .contains("\nLots: 0 kept, 0 withdrawn, 1 new.\n\nLot 1: A, 2 bales\n")
+  })
+}
+
+test "lot can be a test or be ignored, unless it holds lot numbers" with scenarios {
+  command = "- {sale_limits} {each("--ignore Lot", "-t Lot=1")}"
+  input = "{lot_header}5,1,A,100,18,30,\n5,2,A,100,18,30,\n"
+  with_tool(() => {
+    expect run_command(command, input: input).stdout.contains(".\n\nLot 1: A, 2 bales\n")
+    expect run_command("{command} --keep", input: input)
+      == refused(2, `the column "Lot" can't be a test or be ignored`)
+  })
+}
