@@ -1,5 +1,5 @@
 // Reads the clerk's CSV file of bales. It refuses anything that could hide a bale, a declaration or
-// a lab result, and doesn't guess.
+// a lab result, and doesn't guess. It also writes the file out again with each bale's lot.
 import csv
 import unicode
 import ./wool {
@@ -176,6 +176,10 @@ fn read_bale(row: Row, tests: [LabTest], lot_column: LotColumn) -> Bale {
   }
 }
 
+fn strict_csv(text: Str) -> Text {
+  csv.repair(text, ',', csv.Leniency { trim_around_quotes: true })
+}
+
 // Moves to the next row that isn't blank. Returns false if there's none.
 fn next_row(edit reader: csv.Reader) -> Bool {
   while reader.next() {
@@ -251,7 +255,7 @@ pub fn read_bales(
   claim if succeeds { published_lots_have_one_brand(result) }
 
   // A `named_reader` would take a blank row for the headings, and refuse one of another length.
-  strict = csv.repair(text, ',', csv.Leniency { trim_around_quotes: true })
+  strict = strict_csv(text)
   var reader = csv.reader(strict, ',')
   read_rows(edit reader, tests, ignored, lot_column) catch e {
     fail match e {
@@ -259,4 +263,32 @@ pub fn read_bales(
       Problem(problem) => InvalidFile { line: reader.line, problem }
     }
   }
+}
+
+// Returns a file that `read_bales` accepted, with `lots` in its lot column, one for each bale.
+pub fn with_lots(text: Str, lots: [Int?]) -> Text {
+  // A spreadsheet needs the byte-order mark to read accented letters as it wrote them.
+  var saved = if text.starts_with("\u{feff}") { "\u{feff}" } else { "" }
+  line_ending: csv.LineEnding = if text.contains("\r\n") { :crlf } else { :lf }
+  strict = strict_csv(text)
+  var reader = csv.reader(strict, ',')
+  var cells = accepted_row(edit reader)
+  column = cells.find_where(name => column_key(name) == lot_heading)
+  if column is none { cells.insert(0, lot_heading) }
+  csv.add_exact_row(edit saved, cells, ',', line_ending)
+
+  for lot in lots {
+    cells = accepted_row(edit reader)
+    cell = if lot is some(number) { "{number}" } else { "" }
+    if column is some(at) { cells[at] = cell } else { cells.insert(0, cell) }
+    csv.add_exact_row(edit saved, cells, ',', line_ending)
+  }
+
+  saved
+}
+
+fn accepted_row(edit reader: csv.Reader) -> List<Text> {
+  has_row = next_row(edit reader) catch _ { panic("the file was accepted") }
+  if not has_row { panic("the file has its headings, and a row for each bale") }
+  reader.row
 }

@@ -68,6 +68,16 @@ pub spec fn Catalog.is_finished(self, limits: Limits) -> Bool {
   }
 }
 
+// Returns the number of each bale's lot, or none for a leftover. A brand and an id name one bale.
+pub fn Catalog.lot_numbers(self, bales: [Bale]) -> List<Int?> {
+  var numbers = Map<(Text, Text), Int>()
+  for index, lot in @lots {
+    for bale in lot.bales { numbers[(bale.brand, bale.id)] = @numbering.number_of(index) }
+  }
+
+  bales.map(bale => numbers.get((bale.brand, bale.id)))
+}
+
 pub fn Catalog.of(bales: [Bale], plan: Plan, limits: Limits) -> Catalog {
   require plan.lot_of.size == bales.size
   proved require plan.is_valid(bales, limits)

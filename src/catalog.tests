@@ -16,3 +16,13 @@ test "a plan with a bad lot never becomes a catalog" {
   sim.allow_panics(1)
   expect tasks.isolated(() => Catalog.of(bales, plan, micron_limits(2, 4))) fails
 }
+
+test "a bale's lot number is found by both its brand and its id" {
+  bales = [bale(18, id: "2"), bale(18, brand: "B"), bale(18), bale(18, brand: "C")]
+  var catalog =
+    Catalog.of(bales, Plan { lot_count: 2, lot_of: [1, 0, 1, none] }, micron_limits(1, 4))
+  expect catalog.lot_numbers(bales) == [some(2), some(1), some(2), none]
+
+  catalog.numbering = Numbering { kept: [4], highest: 9 }
+  expect catalog.lot_numbers(bales) == [some(10), some(4), some(10), none]
+}
