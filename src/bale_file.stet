@@ -14,6 +14,7 @@ pub const lot_heading = "lot"
 // What a column with that heading is for.
 pub type LotColumn =
   | ordinary   // It's a test or is ignored, like any other.
+  | blank      // It may be there, but has no numbers yet, since new ones would replace them.
   | published  // It has to be there, and gives each bale's published lot.
 
 pub data InvalidFile { line: Int, problem: Problem }
@@ -28,6 +29,7 @@ pub type Problem =
   | bad_weight(cell: Text)
   | bad_result(test: Text, cell: Text)
   | bad_lot(cell: Text)
+  | unkept_lot(cell: Text)
   | respelled_brand(brand: Text, first: Mention)
   | repeated_bale(brand: Text, id: Text, first: Mention)
   | lot_of_other_brand(lot: LotNumber, first: Mention)
@@ -48,6 +50,8 @@ pub fn Problem.message(self) -> Text {
     :bad_result(test, cell) =>
       "the {test} \"{cell}\" must be a number from -1000000 to 1000000, with up to 3 decimals"
     :bad_lot(cell) => "the lot \"{cell}\" must be a whole number from 1 to {max_lot_number}"
+    :unkept_lot(cell) =>
+      "the bale is already in lot \"{cell}\". Add --keep, or clear the lot column to start again"
     :respelled_brand(brand, first) =>
       "the brand {brand} is written {first.spelling} on line {first.line}"
     :repeated_bale(brand, id, first) => {
@@ -91,12 +95,20 @@ spec fn has_no_clash(bales: [Bale]) -> Bool {
   }
 }
 
+fn has_lots(headings: [Text], lot_column: LotColumn) -> Bool {
+  match lot_column {
+    :ordinary => false
+    :blank => headings.has(lot_heading)
+    :published => true
+  }
+}
+
 fn check_headings(headings: [Text], tests: [LabTest], ignored: [Text], lot_column: LotColumn) {
   named = headings.filter(name => not name.is_empty())
   if Set.of(named).size < named.size { fail Problem.not_csv(:duplicate_column) }
 
   var needed = fixed_columns + tests.map(test => column_key(test.name))
-  if lot_column is :published { needed.push(lot_heading) }
+  if has_lots(headings, lot_column) { needed.push(lot_heading) }
   for name in needed {
     if not headings.has(name) { fail Problem.missing_column(name) }
   }
@@ -150,9 +162,10 @@ fn read_declarations(text: Str) -> List<Text> {
 fn read_lot_number(text: Str) -> LotNumber? { LotNumber.of(try text.parse_digits(10)) }
 
 fn read_published_lot(row: Row, lot_column: LotColumn) -> LotNumber? {
-  if lot_column is :ordinary { return none }
+  if not has_lots(row.headings, lot_column) { return none }
   text = row.cell(lot_heading)
   if text.is_empty() { return none }
+  if lot_column is :blank { fail Problem.unkept_lot(text) }
   number = read_lot_number(text) else fail Problem.bad_lot(text)
   number
 }

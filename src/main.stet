@@ -20,16 +20,20 @@ data Options {
   tolerances: List<(Text, Text)>,  // how far a bale may be from its lot's average; one per test
   ignored: List<Text>,  // a column that isn't a test
   keep: Bool,  // keep the published lots that the file's lot column gives
+  save: cli.File?,  // also write the file with each bale's lot number, under this new name
 } where min_bales <= max_bales, "--min-bales is above --max-bales"
 
 type BaleCount = Int where it >= 1, "has to be at least 1"
 
 Options is cli.Cli {
-  file as "FILE", tolerances as "-t --tolerance TEST=AMOUNT", ignored as "--ignore COLUMN"
+  file as "FILE",
+  tolerances as "-t --tolerance TEST=AMOUNT",
+  ignored as "--ignore COLUMN",
+  save as "--save FILE"
 }
 
 fn Options.lot_column(self) -> LotColumn {
-  if @keep { :published } else { :ordinary }
+  if @keep { :published } else if @save is not none { :blank } else { :ordinary }
 }
 
 data Failure { exit_code: u8, message: Text }
@@ -83,6 +87,20 @@ fn catalog_of(bales: [Bale], limits: Limits, should_keep: Bool) -> Catalog {
   }
 }
 
+fn save_failure(error: io.Error) -> Failure {
+  if error.reason is :exists {
+    bad_option("{error}, and --save never overwrites")
+  } else {
+    Failure { exit_code: 3, message: "the file couldn't be saved: {error}" }
+  }
+}
+
+// The save itself checks again. This spares the clerk a long search whose result can't be saved.
+fn check_name_is_free(path: Path) {
+  is_taken = io.exists(path) catch e { fail save_failure(e) }
+  if is_taken { fail save_failure(io.error(path, :exists)) }
+}
+
 fn run(options: Options) {
   // What's printed is the catalog of the bales that were read, for the clerk's limits.
   claim if succeeds {
@@ -96,6 +114,7 @@ fn run(options: Options) {
   }
 
   limits = read_limits(options)
+  if options.save is some(file) { check_name_is_free(file.path()) }
   input = io.reader_or_stdin(options.file.path()).read_all() catch e {
     fail Failure { exit_code: 2, message: "{e}" }
   }
@@ -106,7 +125,13 @@ fn run(options: Options) {
     fail Failure { exit_code: 1, message: "line {e.line}: {e.problem.message()}" }
   }
 
-  output = report.catalog_text(catalog_of(bales, limits, options.keep), limits)
+  sale = catalog_of(bales, limits, options.keep)
+  output = report.catalog_text(sale, limits)
+  if options.save is some(file) {
+    saved = bale_file.with_lots(text, sale.lot_numbers(bales))
+    io.save_new(file.path(), saved) catch e { fail save_failure(e) }
+  }
+
   io.with_stdout(add => add(output)) catch e {
     fail Failure { exit_code: 3, message: "the catalog is incomplete: {e}" }
   }

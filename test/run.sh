@@ -38,5 +38,27 @@ if [ -w /dev/full ]; then
   expect_text err 'the catalog is incomplete'
 fi
 
+save_as() { "$PROGRAM" bales.csv --min-bales 2 --max-bales 4 -t micron=1 --save "$1"; }
+
+mkdir sales
+expect_exit 0 save_as sales/first.csv
+expect_text sales/first.csv '1,2,A,100,19,wire'
+
+# A name is taken by whatever has it, even a link that leads nowhere.
+ln -s nowhere link
+for name in bales.csv sales/first.csv sales link /dev/null; do
+  expect_exit 2 save_as "$name"
+  expect_text err "$name"
+  [ ! -s out ]
+done
+
+for name in missing/sale.csv bales.csv/sale.csv; do
+  expect_exit 3 save_as "$name"
+  [ ! -s out ]
+done
+
+[ ! -e nowhere ]
+[ "$(ls -A sales)" = first.csv ]
+
 expect_exit 0 "$PROGRAM" --help
 expect_text out usage
