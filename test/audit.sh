@@ -1,6 +1,7 @@
 #!/bin/sh
 # Catalogs 100,000 bales, of which 5,000 have one brand. Then audits the printed catalog against the
-# input, as a buyer would, with none of the program's code. It runs in an empty folder.
+# input, as a buyer would, with none of the program's code. It does the same for a rerun of the
+# sale, after retests and late bales. It runs in an empty folder.
 set -eu
 
 # The last 3,000 have brands of ten bales, which leave some over for lack of others like them.
@@ -28,9 +29,14 @@ function tenths(text) { return text == "" ? "" : int(text * 10 + 0.5) }
 BEGIN { tolerance["micron"] = 5; tolerance["strength"] = 40 }
 
 NR == FNR {
-  if (FNR == 1) next
-  split($0, cell, ",")
+  if (FNR == 1) { is_rerun = /^lot,/; next }
+  split(is_rerun ? substr($0, index($0, ",") + 1) : $0, cell, ",")
   id = cell[1]
+  bale_count++
+  if (is_rerun && (number = substr($0, 1, index($0, ",") - 1) + 0)) {
+    published[id] = number; published_member[number, ++published_size[number]] = id
+    if (number > highest) highest = number
+  }
   brand[id] = cell[2]; weight[id] = cell[3]
   result[id, "micron"] = tenths(cell[4]); result[id, "strength"] = tenths(cell[5])
   fault_count = split(cell[6], fault, ";")
@@ -106,10 +112,43 @@ function distance(lot,   micron, strength) {
   return micron > strength ? micron : strength
 }
 
-function check_nearest(named,   at) {
+function check_nearest(named,   at, other) {
   if (pool[member[named, 1]] != pool[leftover]) fail("the lot is of another brand or kind")
   for (at = 1; at <= lot_count[pool[leftover]]; at++) {
-    if (distance(lot_in[pool[leftover], at]) < distance(named)) fail("another lot is nearer")
+    other = lot_in[pool[leftover], at]
+    if (distance(other) < distance(named)) fail("another lot is nearer")
+    if (other < named && distance(other) == distance(named)) fail("a lower number is as near")
+  }
+}
+
+# The reason that a published lot has to be withdrawn for, or "" if it has to be kept.
+function fault_of(number,   count, at, id, first, tests, nth, test, mass, moment, gap, widest, far) {
+  count = published_size[number]
+  for (at = 1; at <= count; at++) {
+    id = published_member[number, at]
+    if (result[id, "strength"] == "") return "Bale " id " has no result for strength."
+    if (!(kind[id] in first)) first[kind[id]] = id
+  }
+  if ("declared" in first && "undeclared" in first) {
+    return "Bale " first["declared"] " is declared, and bale " first["undeclared"] " isn't."
+  }
+  if (count < min || count > max) {
+    return "It has " count " bales, and a lot needs " min " to " max "."
+  }
+  split("micron strength", tests, " ")
+  for (nth = 1; nth <= 2; nth++) {
+    test = tests[nth]; mass = moment = widest = 0
+    for (at = 1; at <= count; at++) {
+      id = published_member[number, at]
+      mass += weight[id]; moment += weight[id] * result[id, test]
+    }
+    for (at = 1; at <= count; at++) {
+      gap = abs(result[published_member[number, at], test] * mass - moment)
+      if (gap > widest) { widest = gap; far = published_member[number, at] }
+    }
+    if (widest > tolerance[test] * mass) {
+      return "Bale " far " is more than " tolerance[test] / 10 " from the average " test "."
+    }
   }
 }
 
@@ -120,7 +159,7 @@ function true_reason(   needs, others, at, other, named, test, outlier) {
   }
   for (at = 1; at <= lot_count[pool[leftover]]; at++) {
     other = lot_in[pool[leftover], at]
-    if (size[other] < max && suits(leftover, other)) fail("the bale fits lot " other)
+    if (other > highest && size[other] < max && suits(leftover, other)) fail("it fits lot " other)
   }
 
   needs = "A lot needs " min " bales, and "
@@ -134,6 +173,9 @@ function true_reason(   needs, others, at, other, named, test, outlier) {
   }
   if (/^  It suits lot /) {
     check_nearest(named = $4 + 0)
+    if (/published/) {
+      return named <= highest && size[named] < max && suits(leftover, named) ? "kept" : ""
+    }
     return size[named] == max && suits(leftover, named) ? "full" : ""
   }
   if (/^  If it joined lot /) {
@@ -151,11 +193,25 @@ function true_reason(   needs, others, at, other, named, test, outlier) {
 
 FNR == 1 { summary = $0; gsub(",", "", summary); next }
 FNR == 2 && $0 == "Bales per lot: " min " to " max ". Tolerances: micron 0.5, strength 4." { next }
+FNR == 3 && is_rerun { counts = $0; gsub(",", "", counts); next }
 /^$/ || /^  bale +weight +micron +strength( +declarations)?$/ { next }
 /^(Lot|Leftover:) / { split("", is_backed); declared_count = 0 }
 
+/^Withdrawn: / {
+  if (lot || $3 + 0 <= withdrawn) fail("the withdrawn lot is out of order")
+  withdrawn = $3 + 0; is_withdrawn[withdrawn] = 1; withdrawn_count++
+  if ($4 != brand[published_member[withdrawn, 1]]) fail("the withdrawn lot has another brand")
+  getline
+  if (NF == 0 || $0 != "  " fault_of(withdrawn)) fail("expected: " fault_of(withdrawn))
+  print (/no result/ ? "untested" : /declared/ ? "mixed" : /It has/ ? "size" : "far") >> "faults"
+  next
+}
+
 /^Lot / {
-  if ($2 != ++lot ":") fail("the lot is misnumbered")
+  if ($2 + 0 <= lot) fail("the lot is out of order")
+  lot = $2 + 0
+  if (lot <= highest) kept_count++
+  else if ($2 != highest + ++new_count ":") fail("the lot is misnumbered")
   shown_brand = $3; sub(",", "", shown_brand); shown_size = $4
   next
 }
@@ -175,6 +231,8 @@ FNR == 2 && $0 == "Bales per lot: " min " to " max ". Tolerances: micron 0.5, st
     fail("a result is wrong")
   }
   if ((NF > 4 ? substr($0, index($0, "fault")) : "") != faults[id]) fail("its own faults are wrong")
+  if (lot <= highest && published[id] != lot) fail("bale " id " wasn't published in this lot")
+  print lot "," id > "lotted"
   member[lot, ++size[lot]] = id; lot_of[id] = lot; total[lot] += weight[id]
   for (test in tolerance) sum[lot, test] += weight[id] * result[id, test]
   next
@@ -183,6 +241,7 @@ FNR == 2 && $0 == "Bales per lot: " min " to " max ". Tolerances: micron 0.5, st
 /^  whole lot / {
   if (size[lot] < min || size[lot] > max) fail("the lot has " size[lot] " bales")
   if (shown_size != size[lot]) fail("the count of bales is wrong")
+  if (lot <= highest && size[lot] != published_size[lot]) fail("the kept lot has lost a bale")
   if ($3 != total[lot]) fail("the weight is wrong")
   check_test("micron", $4)
   check_test("strength", $5)
@@ -206,21 +265,72 @@ FNR == 2 && $0 == "Bales per lot: " min " to " max ". Tolerances: micron 0.5, st
 
 END {
   if (has_failed) exit 1
-  if (listed_count != 100000) fail("only " listed_count " bales are listed")
+  if (listed_count != bale_count) fail("only " listed_count " bales are listed")
   if (in_lots < 80000) fail("only " in_lots " bales are in lots")
-  if (summary != "100000 bales: " in_lots " in " lot " lots " 100000 - in_lots " left over") {
+  lots = kept_count + new_count; left = bale_count - in_lots
+  if (summary != bale_count " bales: " in_lots " in " lots " lots " left " left over") {
     fail("the summary is wrong")
+  }
+  if (!is_rerun) exit
+  if (counts != "Lots: " kept_count " kept " withdrawn_count " withdrawn " new_count " new.") {
+    fail("the counts of lots are wrong")
+  }
+  for (number in published_size) {
+    if ((number in is_withdrawn) + (size[number] > 0) != 1) fail("lot " number " isn't there once")
   }
 }
 END_OF_AUDIT
 
+# Catalogs the file $1 in lots of 4 to $max bales, with any further options. The limit is on
+# processor time, so that a busy machine doesn't fail the test.
+catalog() {
+  (ulimit -t 20; exec "$PROGRAM" "$@" --min-bales 4 --max-bales "$max" -t micron=0.5 -t strength=4)
+}
+
+# Tests that the file $1 is the file $2 with the lots of the catalog that was last audited.
+check_saved() {
+  awk -F, 'NR == FNR { lot[$2] = $1; next } { print (FNR == 1 ? "lot" : lot[$1]) "," $0 }' \
+    lotted "$2" | cmp - "$1"
+}
+
+# Prints the saved sale $1 with some bales retested, declared, or taken out of their lots by hand,
+# and some late ones.
+change() {
+  awk -F, -v OFS=, 'BEGIN { srand(2) }
+    NR > 1 && rand() < 0.01 {
+      change = int(rand() * 5)
+      if (change == 0) $5 += 0.6
+      if (change == 1) $6 = 25 + int(rand() * 20)
+      if (change == 2) $6 = ""
+      if (change == 3) $7 = "fault9"
+      if (change == 4) $1 = ""
+    }
+    { print }
+    NR > 1 && rand() < 0.01 { $1 = ""; $2 += 100000; print }' "$1"
+}
+
 # A lot of 12 can nearly always spare bales for a new one, so it takes lots of 4 to meet a full one.
 for max in 12 4; do
-  "$PROGRAM" bales.csv --min-bales 4 --max-bales "$max" -t micron=0.5 -t strength=4 > catalog
+  catalog bales.csv --save "first-$max.csv" > catalog
   awk -v min=4 -v max="$max" -f audit.awk bales.csv catalog
+  check_saved "first-$max.csv" bales.csv
+
+  change "first-$max.csv" > changed.csv
+  catalog changed.csv --keep --save "second-$max.csv" > catalog
+  awk -v min=4 -v max="$max" -f audit.awk changed.csv catalog
+  cut -d, -f2- changed.csv > unlotted.csv
+  check_saved "second-$max.csv" unlotted.csv
+
+  catalog "second-$max.csv" --keep > catalog
+  grep -q '^Lots: .* kept, 0 withdrawn, ' catalog
 done
 
-if [ "$(sort -u reasons | wc -l)" -ne 7 ]; then
-  echo "expected all 7 kinds of reason, but got: $(sort -u reasons)"
+if [ "$(sort -u reasons | wc -l)" -ne 8 ]; then
+  echo "expected all 8 kinds of reason, but got: $(sort -u reasons)"
+  exit 1
+fi
+
+if [ "$(sort -u faults | wc -l)" -ne 4 ]; then
+  echo "expected all 4 kinds of withdrawal, but got: $(sort -u faults)"
   exit 1
 fi
