@@ -125,11 +125,15 @@ fn run(options: Options) {
     fail Failure { exit_code: 1, message: "line {e.line}: {e.problem.message()}" }
   }
 
-  sale = catalog_of(bales, limits, options.keep)
-  output = report.catalog_text(sale, limits)
-  if options.save is some(file) {
-    saved = bale_file.with_lots(text, sale.lot_numbers(bales))
-    io.save_new(file.path(), saved) catch e { fail save_failure(e) }
+  // The block frees a large catalog before its text is printed.
+  output = {
+    sale = catalog_of(bales, limits, options.keep)
+    if options.save is some(file) {
+      saved = bale_file.with_lots(text, sale.lot_numbers(bales))
+      io.save_new(file.path(), saved) catch e { fail save_failure(e) }
+    }
+
+    report.catalog_text(sale, limits)
   }
 
   io.with_stdout(add => add(output)) catch e {
