@@ -37,11 +37,13 @@ pub spec fn Plan.is_valid(self, bales: [Bale], limits: Limits) -> Bool {
 
 // A catalog's lots are in order of number. So those that were kept from an earlier one come first,
 // and then the new ones, which follow on from the highest number that was published.
-pub data Numbering { kept: List<LotNumber> = [], highest: Int = 0 }
+pub data Numbering { kept: List<LotNumber> = [], highest: Size = 0 }
 
 pub fn Numbering.is_kept(self, index: Int) -> Bool { index < @kept.size }
 
-pub fn Numbering.number_of(self, index: Int) -> Int {
+pub fn Numbering.number_of(self, index: Size) -> Int {
+  claim never panics
+
   if @is_kept(index) { @kept[index] } else { @highest + 1 + (index - @kept.size) }
 }
 

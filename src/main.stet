@@ -77,6 +77,9 @@ fn read_limits(options: Options) -> Limits {
 
 fn catalog_of(bales: [Bale], limits: Limits, should_keep: Bool) -> Catalog {
   proved require published_lots_have_one_brand(bales)
+  claim if succeeds { result.is_finished(limits) }
+  claim if succeeds and should_keep { result == reruns.rebuild_catalog(bales, limits) }
+  claim if not should_keep { succeeds and result == grouping.build_catalog(bales, limits) }
 
   if not should_keep { return grouping.build_catalog(bales, limits) }
   reruns.rebuild_catalog(bales, limits) catch e {
@@ -112,6 +115,10 @@ fn run(options: Options) {
       }
     }
   }
+
+  // The only write is by `save_new`, which never overwrites, and no catalog is printed if it fails.
+  claim never uses files except [files.read, io.save_new]
+  claim before io.with_stdout(_) { options.save is none or io.save_new returned _ }
 
   limits = read_limits(options)
   if options.save is some(file) { check_name_is_free(file.path()) }

@@ -2,11 +2,29 @@
 // and its number is never given to other bales.
 import ./catalog { Catalog, Numbering }
 import ./grouping { build_catalog }
-import ./lots { Lot }
+import ./lots { Lot, is_valid_lot }
 import ./withdrawals { Withdrawal, fault_of }
 import ./wool { Bale, Limits, LotNumber, max_lot_number, published_lots_have_one_brand }
 
 pub data OutOfNumbers { highest: Int, new_lots: Int }
+
+// The bales that the file gives a number to, in the file's order.
+spec fn published_as(number: Int, bales: [Bale]) -> [Bale] {
+  bales.filter(bale => bale.published_lot is some(lot) and lot == number)
+}
+
+spec fn is_in_any(numbers: [LotNumber], bale: Bale) -> Bool {
+  bale.published_lot is some(number) and numbers.has(number)
+}
+
+// Whether the file has this lot, and it really does break the rule that it's said to.
+spec fn is_justified(withdrawal: Withdrawal, bales: [Bale], limits: Limits) -> Bool {
+  group = published_as(withdrawal.number, bales)
+  group.size > 0
+    and group[0].brand == withdrawal.brand
+    and not is_valid_lot(group, limits)
+    and withdrawal.fault.is_true_of(group, limits)
+}
 
 // The published lots, in order of number. `numbers` are those of the kept ones.
 data Review {
@@ -15,11 +33,59 @@ data Review {
   withdrawn: List<Withdrawal> = [],
 }
 
+spec fn Review.is_true_of(self, bales: [Bale], limits: Limits) -> Bool {
+  @kept.size == @numbers.size
+    and (every index, lot in @kept {
+      lot.meets(limits) and lot.bales == published_as(@numbers[index], bales)
+    })
+    and (every index in 1..@numbers.size { @numbers[index - 1] < @numbers[index] })
+    and every withdrawal in @withdrawn { is_justified(withdrawal, bales, limits) }
+}
+
+spec fn Review.covers(self, number: LotNumber) -> Bool {
+  @numbers.has(number) or any withdrawal in @withdrawn { withdrawal.number == number }
+}
+
+spec fn Review.holds_kept_bales(self, bales: [Bale]) -> Bool {
+  every bale: Bale {
+    @kept.sum(lot => lot.bales.count_of(bale))
+      == if is_in_any(@numbers, bale) { bales.count_of(bale) } else { 0 }
+  }
+}
+
+fn published_numbers(bales: [Bale]) -> List<LotNumber> {
+  claim every number in result {
+    any bale in bales { bale.published_lot == number }
+  }
+
+  claim every bale in bales {
+    if bale.published_lot is some(number) { result.has(number) }
+  }
+
+  claim every at, number in result {
+    every earlier in 0..at { result[earlier] < number }
+  }
+
+  Set.of(bales.filter_map(bale => bale.published_lot)).keys().sorted()
+}
+
 fn review_lots(bales: [Bale], limits: Limits) -> Review {
+  proved require published_lots_have_one_brand(bales)
+  claim result.is_true_of(bales, limits) and result.holds_kept_bales(bales)
+  claim every bale in bales {
+    if bale.published_lot is some(number) { result.covers(number) }
+  }
+
   groups = bales.group_by(bale => bale.published_lot)
+  numbers = published_numbers(bales)
   var review = Review {}
-  for number in groups.keys().filter_map(key => key).sorted() {
-    group = groups.get(number) else panic("the number is one of the keys")
+  for at, number in numbers {
+    invariant review.is_true_of(bales, limits) and review.holds_kept_bales(bales)
+    invariant every done in numbers[..at] { review.covers(done) }
+    invariant every kept in review.numbers { numbers[..at].has(kept) }
+
+    group = groups.get(number) else panic("some bale has each of the numbers")
+    prove group == published_as(number, bales)
     if Lot.of(group, limits) is some(lot) {
       review.kept.push(lot)
       review.numbers.push(number)
@@ -36,12 +102,50 @@ fn review_lots(bales: [Bale], limits: Limits) -> Review {
 }
 
 fn bales_outside(numbers: [LotNumber], bales: [Bale]) -> List<Bale> {
+  claim result == bales.filter(bale => not is_in_any(numbers, bale))
+
   kept = Set.of(numbers)
   bales.filter(bale => not (bale.published_lot is some(number) and kept.has(number)))
 }
 
 pub fn rebuild_catalog(bales: [Bale], limits: Limits) -> Catalog {
   proved require published_lots_have_one_brand(bales)
+  claim if succeeds { result.is_finished(limits) }
+  claim if succeeds {
+    every bale: Bale { result.times_listed(bale) == bales.count_of(bale) }
+  }
+
+  // A published number is never given to other bales, or to only some of its own.
+  claim if succeeds {
+    every index, lot in result.lots {
+      published = published_as(result.numbering.number_of(index), bales)
+      if result.numbering.is_kept(index) { lot.bales == published } else { published.size == 0 }
+    }
+  }
+
+  // No published number goes unmentioned, and no lot is withdrawn if it could have been kept.
+  claim if succeeds {
+    every bale in bales {
+      if bale.published_lot is some(number) {
+        result.numbering.kept.has(number)
+          or any withdrawal in result.withdrawn { withdrawal.number == number }
+      }
+    }
+  }
+
+  claim if succeeds { result.numbering.kept.size <= result.lots.size }
+  claim if succeeds {
+    every withdrawal in result.withdrawn { is_justified(withdrawal, bales, limits) }
+  }
+
+  // The numbers rise, so no two lots share one. They can all be read back from a saved file.
+  claim if succeeds {
+    every index in 0..result.lots.size {
+      number = result.numbering.number_of(index)
+      1 <= number <= max_lot_number
+        and (index == 0 or result.numbering.number_of(index - 1) < number)
+    }
+  }
 
   Review { kept, numbers, withdrawn } = take review_lots(bales, limits)
   fresh = build_catalog(bales_outside(numbers, bales), limits)

@@ -50,6 +50,10 @@ pub fn Bale.is_fully_tested(self, limits: Limits) -> Bool {
 }
 
 pub fn Bale.missing_tests(self, limits: Limits) -> List<Int> {
+  claim every test: Int {
+    result.has(test) == (0 <= test < limits.tests.size and not @has_result(test))
+  }
+
   List.filled_by(limits.tests.size, test => test).filter(test => not @has_result(test))
 }
 
