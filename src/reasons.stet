@@ -76,9 +76,7 @@ pub proof fn no_grouping_could_place(
 
   if is_valid_lot(group, limits) {
     peers = peers_of(bale, bales, limits)
-    prove every other in group { are_near_on_all_tests(bale, other, limits) } by {
-      lot_is_near(bale, other, group, limits)
-    }
+    prove every other in group { are_near_on_all_tests(bale, other, limits) }
 
     count_covers(group, peers, peer => are_near_on_all_tests(bale, peer, limits))
   }

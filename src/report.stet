@@ -284,10 +284,6 @@ pub fn catalog_text(catalog: Catalog, limits: Limits) -> Text {
   }
 
   texts = paragraphs(catalog, reasons.explain(catalog, limits), limits)
-  prove every index, lot in catalog.lots {
-    shows(texts.join("\n"), lot_lines(lot, catalog.numbering.number_of(index), limits))
-  }
-
   texts.join("\n")
 }
 

@@ -81,6 +81,8 @@ fn review_lots(bales: [Bale], limits: Limits) -> Review {
   var review = Review {}
   for at, number in numbers {
     invariant review.is_true_of(bales, limits) and review.holds_kept_bales(bales)
+
+    // Each number so far has been kept or withdrawn, and no later one has been kept.
     invariant every done in numbers[..at] { review.covers(done) }
     invariant every kept in review.numbers { numbers[..at].has(kept) }
 

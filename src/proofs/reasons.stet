@@ -34,11 +34,6 @@ proof fn lot_is_in_one_pool(lot: Lot, limits: Limits) {
   }
 }
 
-proof fn lot_is_near(a: Bale, b: Bale, group: [Bale], limits: Limits) {
-  require is_valid_lot(group, limits), group.has(a), group.has(b)
-  claim are_near_on_all_tests(a, b, limits)
-}
-
 proof fn count_covers(group: [Bale], bales: [Bale], passes: fn(Bale) -> Bool) {
   require is_drawn_from(group, bales), every bale in group { passes(bale) }
   claim group.size <= bales.count(passes)
