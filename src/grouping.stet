@@ -435,6 +435,8 @@ fn plan_lots(bales: [Bale], limits: Limits) -> Plan {
 
 pub fn build_catalog(bales: [Bale], limits: Limits) -> Catalog {
   claim result.is_finished(limits) and result.numbering.kept.size == 0
+  claim result.withdrawn.size == 0
+  claim every index in 0..result.lots.size { result.numbering.number_of(index) == index + 1 }
   claim every bale: Bale { result.times_listed(bale) == bales.count_of(bale) }
 
   Catalog.of(bales, plan_lots(bales, limits), limits)
