@@ -44,6 +44,7 @@ The file is CSV in UTF-8, or `-` for standard input. Its columns may come in any
 | `brand` | the farm's mark |
 | `weight` | the weight, in any one unit |
 | `declarations` | declared contamination, separated by `;`. Leave it blank if there's none |
+| `lot` | with `--keep`, the bale's published lot, from 1 to 999999999. Leave it blank if there's none |
 | any other | a lab result. Give it a `-t NAME=AMOUNT`, or `--ignore NAME` if it isn't a test |
 
 A file is refused if two brands differ only in case, as `GLENROY` and `Glenroy` do, or if two ids of
@@ -60,12 +61,75 @@ count of bales on the catalog's first line against your own. A cut inside the la
 leaves that count right, so check that bale too: it may have lost a declaration or a digit.
 
 It exits with 0 if it printed a catalog, even one with leftovers. It exits with 1 for a mistake in
-the file, 2 for a bad option or a file that can't be read, and 3 if the catalog couldn't be written.
-If its reader stops early, as `head` does, it exits quietly with 141.
+the file, 2 for a bad option, a file that can't be read or a `--save` name that's taken, and 3 if the
+catalog or the saved file couldn't be written. If its reader stops early, as `head` does, it exits
+quietly with 141.
+
+## Running a sale again
+When you make a catalog to publish, add `--save`:
+
+    tmp/main examples/bales.csv --min-bales 2 --max-bales 6 -t micron=0.5 -t strength=4 --save sale.csv
+
+That also writes sale.csv, which is your file with each bale's lot number in a `lot` column. It never
+overwrites a file. Enter retests there, and add late bales with a blank lot. You may also type lot
+numbers by hand. In examples/rerun.csv, bale 5 has been retested, and bales 7 and 8 came late. Run it
+with `--keep`, and save the new lots under a new name:
+
+    tmp/main examples/rerun.csv --min-bales 2 --max-bales 6 -t micron=0.5 -t strength=4 \
+      --keep --save sale-2.csv
+
+That prints:
+
+    10 bales: 5 in 2 lots, 5 left over
+    Bales per lot: 2 to 6. Tolerances: micron 0.5, strength 4.
+    Lots: 1 kept, 1 withdrawn, 1 new.
+
+    Withdrawn: lot 2, GLENROY
+      Bale 5 is more than 0.5 from the average micron.
+
+    Lot 1: GLENROY, 3 bales
+      bale       weight  micron  strength
+      1             192  18.2      38
+      2             185  18.6      41
+      3             198  18.4      36
+      whole lot     575  18.398    38.277
+
+    Lot 3: GLENROY, 2 bales
+      DECLARED: dark fibers
+      DECLARED: baling twine
+      bale       weight  micron  strength  declarations
+      6             188  18.9      35      dark fibers; baling twine
+      8             179  18.7      36      dark fibers
+      whole lot     367  18.802    35.488
+
+    Leftover: GLENROY bale 4, weight 176
+      Its micron of 21.3 is too far from its brand's other undeclared and fully tested bales. A lot needs 2 bales, and none is near enough to join it.
+
+    Leftover: GLENROY bale 5, weight 181
+      DECLARED: dark fibers
+      Its micron of 17.5 is too far from its brand's other declared and fully tested bales. A lot needs 2 bales, and none is near enough to join it.
+
+    Leftover: KIA ORA bale 1, weight 195
+      A lot needs 2 bales, and its brand has only 1 undeclared and fully tested.
+
+    Leftover: KIA ORA bale 2, weight 190
+      It has no result for strength.
+
+    Leftover: GLENROY bale 7, weight 183
+      It suits lot 1, but that's published, and no new lot was found for it.
+
+A published lot that still meets every rule keeps its number and its bales. Any other is withdrawn,
+and its bales are lotted again with those that had no lot. New lots are numbered from one above the
+file's highest number. Without `--keep`, `--save` refuses a file that already has lot numbers.
+
+**A saved file doesn't remember withdrawn numbers.** So if a run withdraws the highest lot and makes
+no new one, a later run of its saved file may give that number to other bales. After such a run, make
+your next changes in the file that it read.
 
 ## How it groups
 It grows each lot from the bale with the lowest results, adding whichever bale keeps the lot
 tightest. Then it places leftovers, in lots with room or in new lots of bales that others can spare.
+With `--keep`, all of this section is about the bales that are in no kept lot.
 
 Where a brand has ten or fewer fully tested bales of one kind (declared or not), it then tries every
 grouping, and takes one of the best if that places more. For eleven or more it doesn't, so a better
@@ -73,10 +137,11 @@ one may exist. On clips of ten bales with one lab test, growing lots alone place
 bales as the best grouping does. With two tests that was measured at about 96%, and with three at 93%.
 
 100,000 bales in clips of ten take about 3 s with three tests, and a million about 30 s.
-A million bales, at 100 to a brand, take about 6 s and 600 MB. Time grows with the square of a
+A million bales, at 100 to a brand, take about 6 s and 700 MB. Time grows with the square of a
 brand's size, so 50,000 of one brand take from 10 s to a minute, and longest if they're all alike.
 It also grows with the minimum. For 5,000 of one brand, a minimum of 100 takes up to 10 s, one of 200
-up to 35 s, and one of 500 about two minutes.
+up to 35 s, and one of 500 about two minutes. Saving those million bales, or running them again
+with their lots kept, takes about 7 s and 800 MB.
 
 ## What's proved, and what isn't
 The proofs start from the bales and the limits that were read, and end at the text that's printed.
@@ -90,21 +155,34 @@ They hold for any run that prints its catalog to the end, and take the library's
 - Each of its bales has every result, within tolerance of both the exact average by weight and the
   one that's shown, which is that average to the nearest thousandth.
 - A lot carries every declaration on its bales, once, and no other.
-- The search proposes only such lots, and leaves over no bale that could simply be added to one. The
-  program still checks both as it runs, and those two checks are proved never to stop it.
+- All that holds of kept lots as well as new ones.
+- The search proposes only such lots, and leaves over no bale that could simply be added to a new
+  one. The program still checks both as it runs, and those two checks are proved never to stop it.
 - Given ten or fewer fully tested bales of one brand and kind, the search places as many as any
   grouping could. That it's given just those bales, and that all its lots reach the catalog, is only
   tested.
 
+**Proved of a run with `--keep`:**
+- Each lot number that was read is on a lot with exactly the bales that had it, or is withdrawn. No
+  new lot has such a number. The numbers rise, and none is above 999999999.
+- A lot is withdrawn only if it breaks a rule, and the facts behind its reason are true. That it's
+  the first reason that applies, that it names the first such bale, and its wording are only tested.
+- That the other bales are lotted as if they were the whole file, that their numbers follow on with
+  no gap, and that a file isn't refused while it has numbers to spare, are only tested.
+
+**Proved of `--save`:** the only write to a file is the library's save under a free name, and the
+catalog is printed only once that has succeeded. What's in the saved file is only tested, and so is
+that a run of it keeps every lot, and that a crash or a full disk leaves no part of it under its name.
+
 **Proved of the reasons:**
 - The facts behind each one are true: which results are missing, how many bales there are or are
-  near, that a lot would suit the bale but is full, which bale would be out of tolerance, or that
-  its brand has no lot of its kind. Putting those facts in words is only tested, and so is that the
-  lot which is named is the nearest.
+  near, that a lot would suit the bale but is full or is published, which bale would be out of
+  tolerance, or that its brand has no lot of its kind. Putting those facts in words is only tested,
+  and so is that the lot which is named is the nearest, or the lowest of equally near ones.
 - If a result is missing, or too few bales are there or are near, no grouping could place the bale.
 
 **Proved of the page:**
-- What's printed is the summary, and then one paragraph for each lot and each leftover.
+- What's printed is the summary, and then one paragraph for each withdrawn lot, lot and leftover.
 - A lot's paragraph is its number, brand and size, its declarations, and a table. That has the
   headings, one row for each bale with its own weight, results and declarations, and a row with the
   lot's weight and averages. A leftover's is its brand, id and weight, its declarations and its
@@ -121,4 +199,5 @@ change the lots, the exit codes, and reading the options and the file, which inc
 spelling to names that look the same. Splitting a cell of declarations is proved to lose none and add
 none, but not that each row becomes a bale with the right cells. test/audit.sh checks a printed
 catalog of 100,000 bales against its input, with none of the program's code: each row, average and
-declaration, and each reason's truth.
+declaration, and each reason's truth. It does the same for a rerun after retests and late bales, and
+checks both saved files.
