@@ -1,12 +1,10 @@
 # Notes
 
 ## Open questions about the spec
-1. Should `--save` without `--keep` renumber a file that already has lot numbers? That would give
-   published numbers to other bales, against rule 11, whenever a clerk forgot `--keep`. So for now
-   such a file is refused, with exit 1. One whose `lot` column is all blank is accepted.
-2. Should a saved file remember a withdrawn number? It has only each bale's present lot. So if the
-   highest lot is withdrawn and no new one is made, a later run of the saved file can give that
-   number to other bales. For now it can, since new lots follow the highest number in the file.
+1. With `--keep`, what should happen if `--first-lot` would give a new lot a number that the file
+   already has, kept or withdrawn? The ticket doesn't say, and rule 11 forbids using it. For now the
+   run is refused, with exit 1. It could skip such numbers instead, but then the lots wouldn't be N,
+   N+1 and so on, and might run into another broker's block.
 
 ## Rules that must always hold
 1. Every bale in a lot is within tolerance of that lot's final average, on every test.
@@ -28,6 +26,8 @@
 12. A published lot is kept just when it meets every rule of a lot, on this run's results and
     limits. So a saved file, run with `--keep` and the same limits, keeps every lot.
 13. `--save` never overwrites, and leaves no partly written file. If it fails, no catalog is printed.
+14. `--first-lot` never changes which bales are lotted together, or which are left over.
+15. A lot has the same number wherever it's named: in its heading, in a reason and in the saved file.
 
 ## Other rules that a user would notice
 - A lot's size is counted in bales. Nothing limits its weight.
@@ -50,7 +50,14 @@
 - New lots are numbered by brand, with clean lots before declared ones. The order of the file's rows
   doesn't change them, but the order of the `-t` options may. Leftovers are in the file's order.
 - With `--keep`, the bales that are in no kept lot are lotted as if they were the whole file. Their
-  lots are numbered from one above the file's highest number, kept or withdrawn.
+  lots are numbered from `--first-lot`, or else from one above the file's highest number, kept or
+  withdrawn.
+- `--first-lot` may be below the file's numbers, or in a gap between them. Lots are printed in order
+  of number, so new ones may come before kept ones.
+- A run is refused if a new lot would get a number that the file has, and the lowest such number is
+  named. Passing 999999999 is reported before that. A run that makes no new lot is refused for neither.
+- `--first-lot` takes only digits, with no sign or spaces. A bad one is reported before the file is
+  read.
 - A withdrawn lot gets the first of these reasons that applies: its first bale that lacks a result,
   its first declared bale and its first clean one, its size, or the first test that it fails. That
   names the bale furthest from the exact average, and on a tie the first in the file.
