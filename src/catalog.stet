@@ -1,7 +1,7 @@
 // Turns a plan into a catalog. Whatever the plan says, no bale is lost and no bad lot gets through.
 import ./lots { Lot, is_valid_lot }
 import ./withdrawals { Withdrawal }
-import ./wool { Bale, Limits, LotNumber }
+import ./wool { Bale, Limits, LotNumber, max_lot_number }
 
 // For each bale, the index of its lot, or none if it's left over.
 pub data Plan { lot_count: Size, lot_of: List<Size?> }
@@ -35,22 +35,42 @@ pub spec fn Plan.is_valid(self, bales: [Bale], limits: Limits) -> Bool {
     and every index in 0..@lot_count { is_valid_lot(bales_in(index, @lot_of, bales), limits) }
 }
 
-// A catalog's lots are in order of number. So those that were kept from an earlier one come first,
-// and then the new ones, which follow on from the highest number that was published.
-pub data Numbering { kept: List<LotNumber> = [], highest: Size = 0 }
+// A catalog's lots are in order of number. The new ones are together and have consecutive numbers.
+// Those that were kept from an earlier catalog may come before them or after.
+pub data Numbering {
+  kept: List<LotNumber> = [],
+  first_new: Size = 1,  // The number of the first new lot.
+  new_at: Size = 0,     // Its index, which is how many kept lots come before it.
+  new_count: Size = 0,
+} where new_at <= kept.size
 
-pub fn Numbering.is_kept(self, index: Int) -> Bool { index < @kept.size }
+pub data OutOfNumbers { first_new: Int, new_lots: Int }
+
+// `kept` is in rising order.
+pub fn Numbering.of(take kept: List<LotNumber>, first_new: Size, new_count: Size) -> Numbering {
+  if first_new + new_count - 1 > max_lot_number {
+    fail OutOfNumbers { first_new, new_lots: new_count }
+  }
+
+  new_at = kept.find_where(number => number >= first_new) else kept.size
+  Numbering { kept, first_new, new_at, new_count }
+}
+
+pub fn Numbering.is_kept(self, index: Int) -> Bool {
+  index < @new_at or @new_at + @new_count <= index < @kept.size + @new_count
+}
 
 pub fn Numbering.number_of(self, index: Size) -> Int {
   claim never panics
 
-  if @is_kept(index) { @kept[index] } else { @highest + 1 + (index - @kept.size) }
+  if not @is_kept(index) { return @first_new + (index - @new_at) }
+  if index < @new_at { @kept[index] } else { @kept[index - @new_count] }
 }
 
 pub data Catalog {
   lots: List<Lot>,
   leftovers: List<Bale>,
-  numbering: Numbering = Numbering {},
+  numbering: Numbering,
   withdrawn: List<Withdrawal> = [],
   is_rerun: Bool = false,
 }
@@ -86,7 +106,7 @@ pub fn Catalog.of(bales: [Bale], plan: Plan, limits: Limits) -> Catalog {
   claim never panics
   claim result.lots.size == plan.lot_count
     and result.leftovers == bales_in(none, plan.lot_of, bales)
-  claim result.numbering == Numbering {} and result.withdrawn.size == 0
+  claim result.numbering == Numbering { new_count: plan.lot_count } and result.withdrawn.size == 0
   claim every index, lot in result.lots { lot.bales == bales_in(index, plan.lot_of, bales) }
   claim every lot in result.lots { lot.meets(limits) }
   claim every bale: Bale { result.times_listed(bale) == bales.count_of(bale) }
@@ -116,5 +136,5 @@ pub fn Catalog.of(bales: [Bale], plan: Plan, limits: Limits) -> Catalog {
     finished.push(Lot.of(group, limits) else panic("the plan has a lot that breaks the limits"))
   }
 
-  Catalog { lots: finished, leftovers }
+  Catalog { lots: finished, leftovers, numbering: Numbering { new_count: plan.lot_count } }
 }

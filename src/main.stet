@@ -85,7 +85,7 @@ fn catalog_of(bales: [Bale], limits: Limits, should_keep: Bool) -> Catalog {
   reruns.rebuild_catalog(bales, limits) catch e {
     fail Failure {
       exit_code: 1,
-      message: "the highest lot is {e.highest}, so {e.new_lots.with_noun("new lot", "new lots")} would pass {max_lot_number}",
+      message: "the highest lot is {e.first_new - 1}, so {e.new_lots.with_noun("new lot", "new lots")} would pass {max_lot_number}",
     }
   }
 }

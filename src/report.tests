@@ -132,7 +132,7 @@ test "a number is printed exactly" (units: Int) {
 }
 
 test "a reason names a lot by its number" {
-  numbering = Numbering { kept: [4, 1000], highest: 2000 }
+  numbering = Numbering.of([4, 1000], 2001, 2)
   reasons: List<Reason> = [
     :nearest_lot_is_published(1),
     :nearest_lot_is_full(0),

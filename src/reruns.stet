@@ -6,8 +6,6 @@ import ./lots { Lot, is_valid_lot }
 import ./withdrawals { Withdrawal, fault_of }
 import ./wool { Bale, Limits, LotNumber, max_lot_number, published_lots_have_one_brand }
 
-pub data OutOfNumbers { highest: Int, new_lots: Int }
-
 // The bales that the file gives a number to, in the file's order.
 spec fn published_as(number: Int, bales: [Bale]) -> [Bale] {
   bales.filter(bale => bale.published_lot is some(lot) and lot == number)
@@ -152,14 +150,14 @@ pub fn rebuild_catalog(bales: [Bale], limits: Limits) -> Catalog {
   Review { kept, numbers, withdrawn } = take review_lots(bales, limits)
   fresh = build_catalog(bales_outside(numbers, bales), limits)
   highest = bales.filter_map(bale => bale.published_lot).max() else 0
-  if highest + fresh.lots.size > max_lot_number {
-    fail OutOfNumbers { highest, new_lots: fresh.lots.size }
-  }
+  numbering = Numbering.of(numbers, highest + 1, fresh.lots.size)
 
+  var kept_before = kept
+  kept_after = kept_before.split_off(numbering.new_at)
   Catalog {
-    lots: kept + fresh.lots,
+    lots: kept_before + fresh.lots + kept_after,
     leftovers: fresh.leftovers,
-    numbering: Numbering { kept: numbers, highest },
+    numbering,
     withdrawn,
     is_rerun: true,
   }

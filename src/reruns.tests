@@ -1,4 +1,5 @@
 import random
+import ./catalog { OutOfNumbers }
 import ./samples { SampleLimits, bale, drawn_rerun, micron_limits }
 import ./wool { Reading }
 
@@ -35,7 +36,7 @@ test "a new lot may have the last number, but none beyond it" {
   expect relotted(bales) == "999999999:ab /"
   expect relotted([in_lot(999_999_999, 18, "a"), in_lot(999_999_999, 18, "b")]) == "999999999:ab /"
   expect relotted(bales + [in_lot(none, 25, "c"), in_lot(none, 25, "d")]) fails OutOfNumbers {
-    highest: 999_999_998,
+    first_new: 999_999_999,
     new_lots: 2,
   }
 }
