@@ -4,10 +4,10 @@ import io
 import system
 import unicode
 import ./bale_file { LotColumn, column_key, fixed_columns, lot_heading }
-import ./catalog { Catalog }
+import ./catalog { Catalog, OutOfNumbers }
 import ./grouping
 import ./report
-import ./reruns
+import ./reruns { NumberTaken }
 import ./wool {
   Amount, Bale, LabTest, Limits, Tolerance, max_lot_number, published_lots_have_one_brand,
 }
@@ -83,10 +83,12 @@ fn catalog_of(bales: [Bale], limits: Limits, should_keep: Bool) -> Catalog {
 
   if not should_keep { return grouping.build_catalog(bales, limits) }
   reruns.rebuild_catalog(bales, limits) catch e {
-    fail Failure {
-      exit_code: 1,
-      message: "the highest lot is {e.first_new - 1}, so {e.new_lots.with_noun("new lot", "new lots")} would pass {max_lot_number}",
+    message = match e {
+      OutOfNumbers(out) => "the highest lot is {out.first_new - 1}, so {out.new_lots.with_noun("new lot", "new lots")} would pass {max_lot_number}"
+      NumberTaken(taken) => "the first lot is {taken.first_new}, so a new lot would be number {taken.number}, which is already published"
     }
+
+    fail Failure { exit_code: 1, message }
   }
 }
 

@@ -160,6 +160,14 @@ test "every reason is true in a rerun" (seed: u32, sample_limits: SampleLimits) 
   limits = sample_limits.limits()
   bales = drawn_rerun(edit rng, limits).first_items(12)
   expect_true_reasons(rebuild_catalog(bales, limits), bales, limits)
+
+  // The new lots come first, in a block that no published lot is in.
+  moved = bales.map(member => Bale {
+    ..member,
+    published_lot: member.published_lot.map(number => number + 100),
+  })
+
+  expect_true_reasons(rebuild_catalog(moved, limits, 1), moved, limits)
 }
 
 fn published_pair(lot: LotNumber, micron: Reading) -> List<Bale> {
@@ -186,4 +194,10 @@ test "of equally near lots, the one with the lowest number is named" {
   // Here the tie is between a kept lot and a new one.
   expect rerun_reasons(published_pair(9, 18) + List.filled(3, bale(18)), 2)
     == [:nearest_lot_is_full(0)]
+
+  // A new lot with a lower number is named before a kept one.
+  limits = micron_limits(2, 2)
+  catalog = rebuild_catalog(published_pair(9, 18) + List.filled(3, bale(18)), limits, 3)
+  expect explain(catalog, limits) == [:nearest_lot_is_full(0)]
+  expect catalog.numbering.number_of(0) == 3
 }

@@ -6,6 +6,8 @@ import ./lots { Lot, is_valid_lot }
 import ./withdrawals { Withdrawal, fault_of }
 import ./wool { Bale, Limits, LotNumber, max_lot_number, published_lots_have_one_brand }
 
+pub data NumberTaken { first_new: Int, number: LotNumber }
+
 // The bales that the file gives a number to, in the file's order.
 spec fn published_as(number: Int, bales: [Bale]) -> [Bale] {
   bales.filter(bale => bale.published_lot is some(lot) and lot == number)
@@ -108,7 +110,8 @@ fn bales_outside(numbers: [LotNumber], bales: [Bale]) -> List<Bale> {
   bales.filter(bale => not (bale.published_lot is some(number) and kept.has(number)))
 }
 
-pub fn rebuild_catalog(bales: [Bale], limits: Limits) -> Catalog {
+// The new lots are numbered from `first_lot`, or else from one above the highest published number.
+pub fn rebuild_catalog(bales: [Bale], limits: Limits, first_lot: LotNumber? = none) -> Catalog {
   proved require published_lots_have_one_brand(bales)
   claim if succeeds { result.is_finished(limits) }
   claim if succeeds {
@@ -149,8 +152,11 @@ pub fn rebuild_catalog(bales: [Bale], limits: Limits) -> Catalog {
 
   Review { kept, numbers, withdrawn } = take review_lots(bales, limits)
   fresh = build_catalog(bales_outside(numbers, bales), limits)
-  highest = bales.filter_map(bale => bale.published_lot).max() else 0
-  numbering = Numbering.of(numbers, highest + 1, fresh.lots.size)
+  in_file = bales.filter_map(bale => bale.published_lot)
+  first_new = if first_lot is some(first) { first } else { (in_file.max() else 0) + 1 }
+  numbering = Numbering.of(numbers, first_new, fresh.lots.size)
+  taken = in_file.filter(number => first_new <= number < first_new + fresh.lots.size)
+  if taken.min() is some(number) { fail NumberTaken { first_new, number } }
 
   var kept_before = kept
   kept_after = kept_before.split_off(numbering.new_at)

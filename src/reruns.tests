@@ -10,8 +10,8 @@ fn in_lot(lot: LotNumber?, micron: Reading, id: Str) -> Bale {
 fn ids(bales: [Bale]) -> Text { bales.map(member => member.id).join("") }
 
 // Shows each lot's number and ids, and then the leftovers', as in "2:ab 8:cd / e".
-fn relotted(bales: [Bale]) -> Text {
-  catalog = rebuild_catalog(bales, micron_limits(2, 4))
+fn relotted(bales: [Bale], first_lot: LotNumber? = none) -> Text {
+  catalog = rebuild_catalog(bales, micron_limits(2, 4), first_lot)
   shown = List.filled_by(catalog.lots.size, index => {
     "{catalog.numbering.number_of(index)}:{ids(catalog.lots[index].bales)}"
   })
@@ -41,6 +41,37 @@ test "a new lot may have the last number, but none beyond it" {
   }
 }
 
+// Lot 5 is kept, lot 9 is withdrawn, and there are two new lots.
+fn sale_with_late_bales() -> List<Bale> {
+  [
+    in_lot(9, 25, "c"),
+    in_lot(5, 18, "a"),
+    in_lot(5, 18, "b"),
+    in_lot(none, 25, "d"),
+    in_lot(none, 30, "e"),
+    in_lot(none, 30, "f"),
+  ]
+}
+
+test "new lots may take any run of numbers that the file doesn't have" {
+  bales = sale_with_late_bales()
+  expect relotted(bales, 3) == "3:cd 4:ef 5:ab /"
+  expect relotted(bales, 6) == "5:ab 6:cd 7:ef /"
+  expect relotted(bales, 7) == "5:ab 7:cd 8:ef /"
+  expect relotted(bales, 10) == "5:ab 10:cd 11:ef /"
+  expect relotted([in_lot(999_999_999, 18, "a"), in_lot(none, 18, "b")], 1) == "1:ab /"
+}
+
+test "a new lot never takes a kept or a withdrawn number" {
+  (first, taken) = each((4, 5), (5, 5), (8, 9), (9, 9))
+  expect relotted(sale_with_late_bales(), first) fails NumberTaken { number: taken, .. }
+}
+
+test "any first lot will do if there's no new lot" {
+  bales = [in_lot(5, 18, "a"), in_lot(5, 18, "b"), in_lot(9, 25, "c")]
+  expect relotted(bales, each(1, 5, 9, 999_999_999)) == "5:ab / c"
+}
+
 test "a rerun agrees with a plain reading of the rules" (seed: u32, sample_limits: SampleLimits) {
   var rng = random.new(seed)
   limits = sample_limits.limits()
@@ -60,10 +91,20 @@ test "a rerun agrees with a plain reading of the rules" (seed: u32, sample_limit
   }
 
   fresh = build_catalog(rest, limits)
-  for index, lot in fresh.lots { expected.push((highest + 1 + index, lot.bales)) }
+  first_lot: LotNumber? = if each(false, true) { 1 + rng.below(110) } else { none }
+  first = if first_lot is some(number) { number } else { highest + 1 }
+  for index, lot in fresh.lots {
+    if bales.any(member => member.published_lot == first + index) {
+      expect (rebuild_catalog(bales, limits, first_lot) fails NumberTaken(taken))
+        and taken.number == first + index
+      return
+    }
 
-  catalog = rebuild_catalog(bales, limits)
-  expect expected == List.filled_by(catalog.lots.size, index => {
+    expected.push((first + index, lot.bales))
+  }
+
+  catalog = rebuild_catalog(bales, limits, first_lot)
+  expect expected.sorted_by(lot => lot.0) == List.filled_by(catalog.lots.size, index => {
     (catalog.numbering.number_of(index), catalog.lots[index].bales)
   })
 
