@@ -159,7 +159,7 @@ fn read_declarations(text: Str) -> List<Text> {
   declarations
 }
 
-fn read_lot_number(text: Str) -> LotNumber? { LotNumber.of(try text.parse_digits(10)) }
+pub fn read_lot_number(text: Str) -> LotNumber? { LotNumber.of(try text.parse_digits(10)) }
 
 fn read_published_lot(row: Row, lot_column: LotColumn) -> LotNumber? {
   if not has_lots(row.headings, lot_column) { return none }

@@ -3,13 +3,14 @@ import cli
 import io
 import system
 import unicode
-import ./bale_file { LotColumn, column_key, fixed_columns, lot_heading }
-import ./catalog { Catalog, OutOfNumbers }
+import ./bale_file { LotColumn, column_key, fixed_columns, lot_heading, read_lot_number }
+import ./catalog { Catalog, Numbering, OutOfNumbers }
 import ./grouping
 import ./report
 import ./reruns { NumberTaken }
 import ./wool {
-  Amount, Bale, LabTest, Limits, Tolerance, max_lot_number, published_lots_have_one_brand,
+  Amount, Bale, LabTest, Limits, LotNumber, Tolerance, max_lot_number,
+  published_lots_have_one_brand,
 }
 
 // Groups wool bales into auction lots, and prints the catalog and the leftovers.
@@ -19,6 +20,7 @@ data Options {
   max_bales: BaleCount,  // the most bales in a lot
   tolerances: List<(Text, Text)>,  // how far a bale may be from its lot's average; one per test
   ignored: List<Text>,  // a column that isn't a test
+  first_lot: Text?,  // number the new lots from N, and not from 1 or on from the published ones
   keep: Bool,  // keep the published lots that the file's lot column gives
   save: cli.File?,  // also write the file with each bale's lot number, under this new name
 } where min_bales <= max_bales, "--min-bales is above --max-bales"
@@ -29,6 +31,7 @@ Options is cli.Cli {
   file as "FILE",
   tolerances as "-t --tolerance TEST=AMOUNT",
   ignored as "--ignore COLUMN",
+  first_lot as "--first-lot N",
   save as "--save FILE"
 }
 
@@ -75,21 +78,57 @@ fn read_limits(options: Options) -> Limits {
   Limits { min_bales: options.min_bales, max_bales: options.max_bales, tests }
 }
 
-fn catalog_of(bales: [Bale], limits: Limits, should_keep: Bool) -> Catalog {
+fn read_first_lot(options: Options) -> LotNumber? {
+  text = try options.first_lot
+  number = read_lot_number(text)
+    else fail bad_option("--first-lot must be a whole number from 1 to {max_lot_number}")
+  number
+}
+
+fn out_of_numbers(error: OutOfNumbers, first_lot: LotNumber?) -> Failure {
+  cause = if first_lot is some(first) {
+    "the first lot is {first}"
+  } else {
+    "the highest lot is {error.first_new - 1}"
+  }
+
+  new_lots = error.new_lots.with_noun("new lot", "new lots")
+  Failure { exit_code: 1, message: "{cause}, so {new_lots} would pass {max_lot_number}" }
+}
+
+fn number_taken(error: NumberTaken) -> Failure {
+  Failure {
+    exit_code: 1,
+    message: "the first lot is {error.first_new}, so a new lot would be number {error.number}, "
+      + "which is already published",
+  }
+}
+
+fn catalog_of(bales: [Bale], limits: Limits, should_keep: Bool, first_lot: LotNumber?) -> Catalog {
   proved require published_lots_have_one_brand(bales)
   claim if succeeds { result.is_finished(limits) }
-  claim if succeeds and should_keep { result == reruns.rebuild_catalog(bales, limits) }
-  claim if not should_keep { succeeds and result == grouping.build_catalog(bales, limits) }
-
-  if not should_keep { return grouping.build_catalog(bales, limits) }
-  reruns.rebuild_catalog(bales, limits) catch e {
-    message = match e {
-      OutOfNumbers(out) => "the highest lot is {out.first_new - 1}, so {out.new_lots.with_noun("new lot", "new lots")} would pass {max_lot_number}"
-      NumberTaken(taken) => "the first lot is {taken.first_new}, so a new lot would be number {taken.number}, which is already published"
-    }
-
-    fail Failure { exit_code: 1, message }
+  claim if succeeds and should_keep { result == reruns.rebuild_catalog(bales, limits, first_lot) }
+  claim if not should_keep and first_lot is none {
+    succeeds and result == grouping.build_catalog(bales, limits)
   }
+
+  if should_keep {
+    return reruns.rebuild_catalog(bales, limits, first_lot) catch e {
+      fail match e {
+        OutOfNumbers(error) => out_of_numbers(error, first_lot)
+        NumberTaken(error) => number_taken(error)
+      }
+    }
+  }
+
+  var sale = grouping.build_catalog(bales, limits)
+  if first_lot is some(first) {
+    sale.numbering = Numbering.of([], first, sale.lots.size) catch e {
+      fail out_of_numbers(e, first_lot)
+    }
+  }
+
+  sale
 }
 
 fn save_failure(error: io.Error) -> Failure {
@@ -111,9 +150,8 @@ fn run(options: Options) {
   claim if succeeds {
     any read_limits(_) returned limits {
       any bale_file.read_bales(_, tests, _, _) returned bales {
-        tests == limits.tests
-          and io.printed()
-            == report.catalog_text(catalog_of(bales, limits, options.keep), limits).bytes
+        sale = catalog_of(bales, limits, options.keep, read_first_lot(options))
+        tests == limits.tests and io.printed() == report.catalog_text(sale, limits).bytes
       }
     }
   }
@@ -123,6 +161,7 @@ fn run(options: Options) {
   claim before io.with_stdout(_) { options.save is none or io.save_new returned _ }
 
   limits = read_limits(options)
+  first_lot = read_first_lot(options)
   if options.save is some(file) { check_name_is_free(file.path()) }
   input = io.reader_or_stdin(options.file.path()).read_all() catch e {
     fail Failure { exit_code: 2, message: "{e}" }
@@ -136,7 +175,7 @@ fn run(options: Options) {
 
   // The block frees a large catalog before its text is printed.
   output = {
-    sale = catalog_of(bales, limits, options.keep)
+    sale = catalog_of(bales, limits, options.keep, first_lot)
     if options.save is some(file) {
       saved = bale_file.with_lots(text, sale.lot_numbers(bales))
       io.save_new(file.path(), saved) catch e { fail save_failure(e) }
