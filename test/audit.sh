@@ -1,7 +1,7 @@
 #!/bin/sh
 # Catalogs 100,000 bales, of which 5,000 have one brand. Then audits the printed catalog against the
 # input, as a buyer would, with none of the program's code. It does the same for a rerun of the
-# sale, after retests and late bales. It runs in an empty folder.
+# sale, after retests and late bales, and for both with --first-lot. It runs in an empty folder.
 set -eu
 
 # The last 3,000 have brands of ten bales, which leave some over for lack of others like them.
@@ -159,7 +159,7 @@ function true_reason(   needs, others, at, other, named, test, outlier) {
   }
   for (at = 1; at <= lot_count[pool[leftover]]; at++) {
     other = lot_in[pool[leftover], at]
-    if (other > highest && size[other] < max && suits(leftover, other)) fail("it fits lot " other)
+    if (!(other in published_size) && size[other] < max && suits(leftover, other)) fail("it fits lot " other)
   }
 
   needs = "A lot needs " min " bales, and "
@@ -174,7 +174,7 @@ function true_reason(   needs, others, at, other, named, test, outlier) {
   if (/^  It suits lot /) {
     check_nearest(named = $4 + 0)
     if (/published/) {
-      return named <= highest && size[named] < max && suits(leftover, named) ? "kept" : ""
+      return (named in published_size) && size[named] < max && suits(leftover, named) ? "kept" : ""
     }
     return size[named] == max && suits(leftover, named) ? "full" : ""
   }
@@ -210,8 +210,9 @@ FNR == 3 && is_rerun { counts = $0; gsub(",", "", counts); next }
 /^Lot / {
   if ($2 + 0 <= lot) fail("the lot is out of order")
   lot = $2 + 0
-  if (lot <= highest) kept_count++
-  else if ($2 != highest + ++new_count ":") fail("the lot is misnumbered")
+  is_kept = lot in published_size
+  if (is_kept) kept_count++
+  else if ($2 != (first_lot ? first_lot : highest + 1) + new_count++ ":") fail("the lot is misnumbered")
   shown_brand = $3; sub(",", "", shown_brand); shown_size = $4
   next
 }
@@ -231,7 +232,7 @@ FNR == 3 && is_rerun { counts = $0; gsub(",", "", counts); next }
     fail("a result is wrong")
   }
   if ((NF > 4 ? substr($0, index($0, "fault")) : "") != faults[id]) fail("its own faults are wrong")
-  if (lot <= highest && published[id] != lot) fail("bale " id " wasn't published in this lot")
+  if (is_kept && published[id] != lot) fail("bale " id " wasn't published in this lot")
   print lot "," id > "lotted"
   member[lot, ++size[lot]] = id; lot_of[id] = lot; total[lot] += weight[id]
   for (test in tolerance) sum[lot, test] += weight[id] * result[id, test]
@@ -241,7 +242,7 @@ FNR == 3 && is_rerun { counts = $0; gsub(",", "", counts); next }
 /^  whole lot / {
   if (size[lot] < min || size[lot] > max) fail("the lot has " size[lot] " bales")
   if (shown_size != size[lot]) fail("the count of bales is wrong")
-  if (lot <= highest && size[lot] != published_size[lot]) fail("the kept lot has lost a bale")
+  if (is_kept && size[lot] != published_size[lot]) fail("the kept lot has lost a bale")
   if ($3 != total[lot]) fail("the weight is wrong")
   check_test("micron", $4)
   check_test("strength", $5)
@@ -324,6 +325,22 @@ for max in 12 4; do
   catalog "second-$max.csv" --keep > catalog
   grep -q '^Lots: .* kept, 0 withdrawn, ' catalog
 done
+
+# The last sale again, in a block of numbers, with its late lots in a lower block. The same bales
+# have to be lotted together, under numbers that differ only by where their block begins.
+catalog bales.csv --first-lot 500001 --save first-block.csv > catalog
+awk -v min=4 -v max="$max" -v first_lot=500001 -f audit.awk bales.csv catalog
+check_saved first-block.csv bales.csv
+awk -F, -v OFS=, 'NR > 1 && $1 { $1 -= 500000 } { print }' first-block.csv | cmp - "first-$max.csv"
+
+change first-block.csv > changed.csv
+catalog changed.csv --keep --first-lot 501 --save second-block.csv > catalog
+awk -v min=4 -v max="$max" -v first_lot=501 -f audit.awk changed.csv catalog
+check_saved second-block.csv unlotted.csv
+highest=$(change "first-$max.csv" | cut -d, -f1 | sort -n | tail -n 1)
+awk -F, -v OFS=, -v highest="$highest" \
+  'NR > 1 && $1 { $1 += $1 > 500000 ? -500000 : highest - 500 } { print }' second-block.csv |
+  cmp - "second-$max.csv"
 
 if [ "$(sort -u reasons | wc -l)" -ne 8 ]; then
   echo "expected all 8 kinds of reason, but got: $(sort -u reasons)"
