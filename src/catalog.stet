@@ -48,6 +48,11 @@ pub data OutOfNumbers { first_new: Int, new_lots: Int }
 
 // `kept` is in rising order.
 pub fn Numbering.of(take kept: List<LotNumber>, first_new: Size, new_count: Size) -> Numbering {
+  claim fails == (first_new + new_count - 1 > max_lot_number)
+  claim if succeeds {
+    result.kept == old kept and result.first_new == first_new and result.new_count == new_count
+  }
+
   if first_new + new_count - 1 > max_lot_number {
     fail OutOfNumbers { first_new, new_lots: new_count }
   }
@@ -90,11 +95,42 @@ pub spec fn Catalog.is_finished(self, limits: Limits) -> Bool {
   }
 }
 
+// Whether the lot that has this number has a bale with this brand and id.
+spec fn Catalog.has_in_lot(self, number: Int, name: (Text, Text)) -> Bool {
+  any index, lot in @lots {
+    number == @numbering.number_of(index)
+      and any bale in lot.bales { (bale.brand, bale.id) == name }
+  }
+}
+
 // Returns the number of each bale's lot, or none for a leftover. A brand and an id name one bale.
 pub fn Catalog.lot_numbers(self, bales: [Bale]) -> List<Int?> {
+  claim result.size == bales.size
+  claim every at, bale in bales {
+    if result[at] is some(number) {
+      @has_in_lot(number, (bale.brand, bale.id))
+    } else {
+      every lot in @lots { not lot.bales.has(bale) }
+    }
+  }
+
   var numbers = Map<(Text, Text), Int>()
   for index, lot in @lots {
-    for bale in lot.bales { numbers[(bale.brand, bale.id)] = @numbering.number_of(index) }
+    invariant every name, number in numbers { @has_in_lot(number, name) }
+    invariant every done in @lots[..index] {
+      every bale in done.bales { numbers.has((bale.brand, bale.id)) }
+    }
+
+    for at, bale in lot.bales {
+      invariant every name, number in numbers { @has_in_lot(number, name) }
+      invariant every done in @lots[..index] {
+        every other in done.bales { numbers.has((other.brand, other.id)) }
+      }
+
+      invariant every other in lot.bales[..at] { numbers.has((other.brand, other.id)) }
+
+      numbers[(bale.brand, bale.id)] = @numbering.number_of(index)
+    }
   }
 
   bales.map(bale => numbers.get((bale.brand, bale.id)))

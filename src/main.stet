@@ -112,6 +112,20 @@ fn catalog_of(bales: [Bale], limits: Limits, should_keep: Bool, first_lot: LotNu
     succeeds and result == grouping.build_catalog(bales, limits)
   }
 
+  // In a first run, the first lot changes only the numbers, and is refused only if they run out.
+  claim if not should_keep and first_lot is some(first) {
+    plain = grouping.build_catalog(bales, limits)
+    if first + plain.lots.size - 1 > max_lot_number {
+      fails
+    } else {
+      succeeds
+        and result == Catalog { ..plain, numbering: result.numbering }
+        and every index in 0..result.lots.size {
+          result.numbering.number_of(index) == first + index
+        }
+    }
+  }
+
   if should_keep {
     return reruns.rebuild_catalog(bales, limits, first_lot) catch e {
       fail match e {

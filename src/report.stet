@@ -109,6 +109,15 @@ fn withdrawal_lines(withdrawal: Withdrawal, limits: Limits) -> List<Text> {
 }
 
 fn reason_text(reason: Reason, bale: Bale, numbering: Numbering, limits: Limits) -> Text {
+  // A lot has the number here that it has in its heading.
+  claim if reason is :nearest_lot_is_full(lot) | :nearest_lot_is_published(lot) {
+    result.starts_with("It suits lot {numbering.number_of(lot)},")
+  }
+
+  claim if reason is :upsets_nearest_lot(lot, _, _) {
+    result.starts_with("If it joined lot {numbering.number_of(lot)},")
+  }
+
   kind = if bale.pool().is_declared { "declared" } else { "undeclared" }
   needs = "A lot needs {bale_count(limits.min_bales)}"
   match reason {

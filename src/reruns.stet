@@ -136,7 +136,16 @@ pub fn rebuild_catalog(bales: [Bale], limits: Limits, first_lot: LotNumber? = no
     }
   }
 
-  claim if succeeds { result.numbering.kept.size <= result.lots.size }
+  // Each kept number is on one of the lots.
+  claim if succeeds {
+    numbering = result.numbering
+    numbering.kept.size + numbering.new_count == result.lots.size
+      and every at, number in numbering.kept {
+        index = if at < numbering.new_at { at } else { at + numbering.new_count }
+        numbering.is_kept(index) and numbering.number_of(index) == number
+      }
+  }
+
   claim if succeeds {
     every withdrawal in result.withdrawn { is_justified(withdrawal, bales, limits) }
   }
@@ -147,6 +156,33 @@ pub fn rebuild_catalog(bales: [Bale], limits: Limits, first_lot: LotNumber? = no
       number = result.numbering.number_of(index)
       1 <= number <= max_lot_number
         and (index == 0 or result.numbering.number_of(index - 1) < number)
+    }
+  }
+
+  // The first lot has no say in which lots are kept, which are made, or what's left over.
+  claim if succeeds {
+    review = review_lots(bales, limits)
+    rest = build_catalog(bales_outside(review.numbers, bales), limits)
+    at = result.numbering.new_at
+    result.lots == review.kept[..at] + rest.lots + review.kept[at..]
+      and result.leftovers == rest.leftovers
+      and result.withdrawn == review.withdrawn
+      and result.numbering.new_count == rest.lots.size
+  }
+
+  // The new lots are numbered from it, with no gap.
+  claim if succeeds and first_lot is some(first) {
+    every nth in 0..result.numbering.new_count {
+      result.numbering.number_of(result.numbering.new_at + nth) == first + nth
+    }
+  }
+
+  // It's refused only if one of those numbers is too high or is in the file.
+  claim if fails and first_lot is some(first) {
+    rest = build_catalog(bales_outside(review_lots(bales, limits).numbers, bales), limits)
+    last = first + rest.lots.size - 1
+    last > max_lot_number or any bale in bales {
+      bale.published_lot is some(number) and first <= number <= last
     }
   }
 
