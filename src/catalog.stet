@@ -116,11 +116,6 @@ pub fn Catalog.lot_numbers(self, bales: [Bale]) -> List<Int?> {
 
   var numbers = Map<(Text, Text), Int>()
   for index, lot in @lots {
-    invariant every name, number in numbers { @has_in_lot(number, name) }
-    invariant every done in @lots[..index] {
-      every bale in done.bales { numbers.has((bale.brand, bale.id)) }
-    }
-
     for at, bale in lot.bales {
       invariant every name, number in numbers { @has_in_lot(number, name) }
       invariant every done in @lots[..index] {
