@@ -61,9 +61,9 @@ count of bales on the catalog's first line against your own. A cut inside the la
 leaves that count right, so check that bale too: it may have lost a declaration or a digit.
 
 It exits with 0 if it printed a catalog, even one with leftovers. It exits with 1 for a mistake in
-the file, 2 for a bad option, a file that can't be read or a `--save` name that's taken, and 3 if the
-catalog or the saved file couldn't be written. If its reader stops early, as `head` does, it exits
-quietly with 141.
+the file or new lots that can't be numbered, 2 for a bad option, a file that can't be read or a
+`--save` name that's taken, and 3 if the catalog or the saved file couldn't be written. If its reader
+stops early, as `head` does, it exits quietly with 141.
 
 ## Running a sale again
 When you make a catalog to publish, add `--save`:
@@ -120,11 +120,28 @@ That prints:
 
 A published lot that still meets every rule keeps its number and its bales. Any other is withdrawn,
 and its bales are lotted again with those that had no lot. New lots are numbered from one above the
-file's highest number. Without `--keep`, `--save` refuses a file that already has lot numbers.
+file's highest number, unless you give `--first-lot`. Without `--keep`, `--save` refuses a file that
+already has lot numbers.
 
 **A saved file doesn't remember withdrawn numbers.** So if a run withdraws the highest lot and makes
-no new one, a later run of its saved file may give that number to other bales. After such a run, make
-your next changes in the file that it read.
+no new one above it, a later run of its saved file may give that number to other bales. After such a
+run, make your next changes in the file that it read. A later `--first-lot` can reuse any number that
+an earlier run withdrew, so give it only numbers that have never been published.
+
+## Starting at another number
+If the sale gives you a block of lot numbers, add `--first-lot N`, where N is from 1 to 999999999:
+
+    tmp/main examples/bales.csv --min-bales 2 --max-bales 6 -t micron=0.5 -t strength=4 --first-lot 501
+
+That makes the same lots as the first example, as lots 501 and 502. The reasons use those numbers,
+and so does a file that `--save` writes. The program doesn't know where your block ends, so check
+the last lot's number.
+
+With `--keep`, it numbers only the new lots, as when you're given a second block for late ones. That
+block may be below the first. Lots are printed in order of number either way.
+
+Nothing is printed or saved, and it exits with 1, if the new lots would pass 999999999, or if one
+would get a number that's in the file's `lot` column, whether that lot is kept or withdrawn.
 
 ## How it groups
 It grows each lot from the bale with the lowest results, adding whichever bale keeps the lot
@@ -167,18 +184,26 @@ They hold for any run that prints its catalog to the end, and take the library's
   new lot has such a number. The numbers rise, and none is above 999999999.
 - A lot is withdrawn only if it breaks a rule, and the facts behind its reason are true. That it's
   the first reason that applies, that it names the first such bale, and its wording are only tested.
-- That the other bales are lotted as if they were the whole file, that their numbers follow on with
-  no gap, and that a file isn't refused while it has numbers to spare, are only tested.
+- The other bales are lotted as if they were the whole file. Without `--first-lot`, that their numbers
+  follow on from the highest, and that a file isn't refused while it has numbers to spare, are only
+  tested.
+
+**Proved of `--first-lot`,** with or without `--keep`:
+- It doesn't change which bales are lotted together, or which are left over.
+- The new lots are numbered N, N+1 and so on. A run is refused over those numbers just when one of
+  them is above 999999999 or is published in the file. Reading N, and the messages, are only tested.
 
 **Proved of `--save`:** the only write to a file is the library's save under a free name, and the
-catalog is printed only once that has succeeded. What's in the saved file is only tested, and so is
-that a run of it keeps every lot, and that a crash or a full disk leaves no part of it under its name.
+catalog is printed only once that has succeeded. The number that's looked up for each bale is the
+one in its lot's heading. Writing those into the saved file is only tested, and so is that a run of
+it keeps every lot, and that a crash or a full disk leaves no part of it under its name.
 
 **Proved of the reasons:**
 - The facts behind each one are true: which results are missing, how many bales there are or are
   near, that a lot would suit the bale but is full or is published, which bale would be out of
   tolerance, or that its brand has no lot of its kind. Putting those facts in words is only tested,
   and so is that the lot which is named is the nearest, or the lowest of equally near ones.
+- A reason that names a lot gives it the number that's in its heading.
 - If a result is missing, or too few bales are there or are near, no grouping could place the bale.
 
 **Proved of the page:**
@@ -199,5 +224,5 @@ change the lots, the exit codes, and reading the options and the file, which inc
 spelling to names that look the same. Splitting a cell of declarations is proved to lose none and add
 none, but not that each row becomes a bale with the right cells. test/audit.sh checks a printed
 catalog of 100,000 bales against its input, with none of the program's code: each row, average and
-declaration, and each reason's truth. It does the same for a rerun after retests and late bales, and
-checks both saved files.
+declaration, and each reason's truth. It does the same for a rerun after retests and late bales, and for
+both with `--first-lot`, and checks each saved file.

@@ -20,7 +20,7 @@ data Options {
   max_bales: BaleCount,  // the most bales in a lot
   tolerances: List<(Text, Text)>,  // how far a bale may be from its lot's average; one per test
   ignored: List<Text>,  // a column that isn't a test
-  first_lot: Text?,  // number the new lots from N, and not from 1 or on from the published ones
+  first_lot: Text?,  // number the lots that this run makes N, N+1 and so on
   keep: Bool,  // keep the published lots that the file's lot column gives
   save: cli.File?,  // also write the file with each bale's lot number, under this new name
 } where min_bales <= max_bales, "--min-bales is above --max-bales"
