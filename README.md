@@ -161,68 +161,75 @@ up to 35 s, and one of 500 about two minutes. Saving those million bales, or run
 with their lots kept, takes about 7 s and 800 MB.
 
 ## What's proved, and what isn't
-The proofs start from the bales and the limits that were read, and end at the text that's printed.
-They hold for any run that prints its catalog to the end, and take the library's sort on trust.
+The proofs start once the file and the options have been read, and end at the printed catalog. They
+take the library's sort on trust. Three gaps apply to every rule below:
+- **Reading is only tested.** That includes that each row becomes a bale with the right brand, weight,
+  results, declarations and lot number, and which spellings count as the same name. The one proved
+  step is that splitting a cell of declarations loses none and adds none.
+- **The proofs are about runs that print a whole catalog.** That a good file with good options gets
+  one is only tested, and so are the error messages and the exit codes.
+- **Wording is only tested.** That covers the summary and its counts, the sentences that give reasons,
+  writing each weight and result with the right digits, and lining up the columns.
 
-**Proved of the lots:**
-- Each bale is in exactly one lot, or among the leftovers. No two have the same brand and id, even
-  with case and the id's leading zeros set aside, and no two brands differ only in case. Setting
-  those aside correctly is only tested, and so is that a file without such a clash is accepted.
+**Proved of the lots,** both kept and new:
+- Each bale is in exactly one lot, or among the leftovers.
+- No two bales have the same brand and id, even ignoring case and the id's leading zeros. No two
+  brands differ only in case.
 - A lot has one brand and a size within the limits. Its bales are all declared or all clean.
-- Each of its bales has every result, within tolerance of both the exact average by weight and the
-  one that's shown, which is that average to the nearest thousandth.
+- Each of its bales has every result, and is within tolerance of the lot's exact average by weight.
+  It's also within tolerance of the average that's shown, which is rounded to the nearest thousandth.
 - A lot carries every declaration on its bales, once, and no other.
-- All that holds of kept lots as well as new ones.
-- The search proposes only such lots, and leaves over no bale that could simply be added to a new
-  one. The program still checks both as it runs, and those two checks are proved never to stop it.
-- Given ten or fewer fully tested bales of one brand and kind, the search places as many as any
-  grouping could. That it's given just those bales, and that all its lots reach the catalog, is only
-  tested.
+
+**Proved of the search for new lots:**
+- No leftover could simply be added to a new lot.
+- Given ten or fewer fully tested bales of one brand and kind (declared or not), the search places as
+  many as any grouping could. Handing it just those bales, and putting all its lots in the catalog,
+  are only tested. For eleven or more, that it leaves few over is only tested.
 
 **Proved of a run with `--keep`:**
-- Each lot number that was read is on a lot with exactly the bales that had it, or is withdrawn. No
-  new lot has such a number. The numbers rise, and none is above 999999999.
-- A lot is withdrawn only if it breaks a rule, and the facts behind its reason are true. That it's
-  the first reason that applies, that it names the first such bale, and its wording are only tested.
-- The other bales are lotted as if they were the whole file. Without `--first-lot`, that their numbers
-  follow on from the highest, and that a file isn't refused while it has numbers to spare, are only
-  tested.
+- Each lot number in the file is either kept, with exactly the bales that the file gives it, or
+  withdrawn. No new lot gets such a number. The program knows nothing of earlier catalogs beyond that
+  file, so it can't tell if a row or a number has gone from it.
+- Lots are in order of number, no two share one, and none is above 999999999.
+- A lot is withdrawn only if it breaks a rule, and the facts behind its reason are true. Which rule
+  and bale are named, when several could be, is only tested.
+- The bales that are in no kept lot are lotted as if they were the whole file. Without `--first-lot`,
+  that their lots are numbered on from the file's highest number is only tested.
 
 **Proved of `--first-lot`,** with or without `--keep`:
 - It doesn't change which bales are lotted together, or which are left over.
-- The new lots are numbered N, N+1 and so on. A run is refused over those numbers just when one of
-  them is above 999999999 or is published in the file. Reading N, and the messages, are only tested.
+- The new lots are numbered N, N+1 and so on, and none is above 999999999.
 
-**Proved of `--save`:** the only write to a file is the library's save under a free name, and the
-catalog is printed only once that has succeeded. The number that's looked up for each bale is the
-one in its lot's heading. Writing those into the saved file is only tested, and so is that a run of
-it keeps every lot, and that a crash or a full disk leaves no part of it under its name.
+**Proved of `--save`:**
+- The program writes to a file only through the library's call that never overwrites. It prints the
+  catalog only once that has succeeded.
+- The lot number that it finds for each bale is the one in that lot's heading.
+- What ends up in the saved file is only tested. So is that a run of that file keeps every lot, and
+  that a crash or a full disk leaves no partly written file under its name.
 
-**Proved of the reasons:**
-- The facts behind each one are true: which results are missing, how many bales there are or are
-  near, that a lot would suit the bale but is full or is published, which bale would be out of
-  tolerance, or that its brand has no lot of its kind. Putting those facts in words is only tested,
-  and so is that the lot which is named is the nearest, or the lowest of equally near ones.
-- A reason that names a lot gives it the number that's in its heading.
-- If a result is missing, or too few bales are there or are near, no grouping could place the bale.
+**Proved of a leftover's reason:**
+- The facts behind it are true: which results are missing, how many bales there are or are near, that
+  a lot would suit the bale but is full or is published, which bale would be out of tolerance, or
+  that its brand has no lot of its kind.
+- If it names a lot, it uses the number in that lot's heading. That this lot is the nearest is only
+  tested.
+- If it's that a result is missing, or that too few bales are there or are near, then no grouping
+  could place the bale.
 
-**Proved of the page:**
-- What's printed is the summary, and then one paragraph for each withdrawn lot, lot and leftover.
-- A lot's paragraph is its number, brand and size, its declarations, and a table. That has the
+**Proved of the printed catalog:**
+- It's the summary, and then one paragraph for each withdrawn lot, lot and leftover.
+- A lot's paragraph is its number, brand and size, its declarations, and a table. The table has the
   headings, one row for each bale with its own weight, results and declarations, and a row with the
-  lot's weight and averages. A leftover's is its brand, id and weight, its declarations and its
-  reason.
+  lot's weight and averages.
+- A leftover's paragraph is its brand, id and weight, its declarations and its reason.
 - So every declaration on every bale is printed, with any control characters replaced.
-- How a number is spelled, how the columns line up and what the summary says are only tested.
+- What a withdrawn lot's paragraph says is only tested, even that it gives the right lot number.
 
-**Checked at run time:** the search and the printing keep their tests for overflow and for an index
-that's out of range. If one failed, the program would stop and print no catalog. None has in tests,
-which include the largest numbers allowed. Nothing proves that the search ends, or how soon.
+**Checked at run time:** the search and the printing check for overflow and for an index that's out
+of range. If a check failed, the program would stop and print no catalog. None has in tests, which
+include the largest numbers allowed. Nothing proves that the search ends, or how soon.
 
-**Also only tested:** that growing lots leaves few bales over, that the order of the rows doesn't
-change the lots, the exit codes, and reading the options and the file, which includes giving one
-spelling to names that look the same. Splitting a cell of declarations is proved to lose none and add
-none, but not that each row becomes a bale with the right cells. test/audit.sh checks a printed
+**Also tested:** that the order of the rows doesn't change the lots. And test/audit.sh checks a printed
 catalog of 100,000 bales against its input, with none of the program's code: each row, average and
 declaration, and each reason's truth. It does the same for a rerun after retests and late bales, and for
 both with `--first-lot`, and checks each saved file.
