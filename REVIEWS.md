@@ -60,3 +60,63 @@ I saw each of these. README.md or NOTES.md names them, or they follow from what 
    lots of six each, and ran them in lots of 6 to 8, with a second test, `strength=4`. Of 3,600 bales,
    154 were left over, and in the worst clip 6 of 12. Also, an unchanged saved file of a million bales,
    run with `--keep` and the same limits (lots of 4 to 12), made two more lots from its leftovers.
+
+## 2027-01-06, a second look, at 5068ce4
+I found no wrong answer, lost data or panic. Some large clips take a minute where README.md says 10 s.
+The bug above is still in README.md.
+
+### What I tried
+- About 1,250 runs on 5,000 or 10,000 bales of one brand, mostly even clips with a few strays and no
+  real maximum. Also 100,000 bales in clips of ten with 8 tests (2 s) and with 30 (9 s).
+- Sets of 3,000 drawn clips, changing one thing at a time: one more bale, the maximum, a tolerance or
+  the order of the tests. I compared how many bales were placed, and didn't audit the lots again.
+- Other programs' files: CR line endings, semicolons, tabs, UTF-16, ditto marks, formulas, wrapped
+  headings and blank columns. Test names with symbols, and odd or huge limits.
+- Saves that were killed or interrupted, ran into a limit on file size, or had odd names. None left
+  part of a file under its name. Closed input and output, and changes to a published lot's bales.
+
+### Bug: 5,000 bales of one brand can take a minute, with a minimum of 50
+This Python prints an even clip, with 25 bales that are a little coarser than the rest:
+
+    import random
+    r = random.Random(27)
+    print("bale,brand,weight,micron,strength,yield,declarations")
+    for i in range(1, 5001):
+        micron = r.gauss(18.85 if i <= 25 else 18, 0.1)
+        print(f"{i},A,{r.randint(120, 204)},{micron:.1f},{r.gauss(35, 1):.0f},{r.gauss(68, 1.2):.1f},")
+
+Run it with `--min-bales 50 --max-bales 9999 -t micron=0.5 -t strength=4 -t yield=3`.
+
+**Right answer:** a catalog in 10 s at most. README.md says that time grows with the minimum, and that
+"for 5,000 of one brand, a minimum of 100 takes up to 10 s".
+
+**What happened:** it took about a minute, and placed 4,972 bales. With a minimum of 100 it took 5 s.
+With a minimum of 50 and a maximum of 1000 it took just over 1 s, and placed 4,976. Of 369 such clips,
+with a minimum of 50 or 100, 18 took over 10 s, and this was the slowest. It's a small bug, since I saw
+it only where a lot could hold thousands of bales.
+
+### More gaps for the owner to decide
+I saw each of these.
+
+8. **A lot that gains a declaration is called kept, with no notice of the change.** I saved README.md's
+   first example, added `; wire` to bale 5's declarations, and ran it with `--keep`. It printed
+   `2 kept, 0 withdrawn, 0 new`. Lot 2 does show `DECLARED: wire`, but nothing tells the clerk that the
+   published page is out of date. The same goes for a retest that moves a kept lot's average.
+9. **If the printing fails, a withdrawal can go unannounced.** I ran README.md's rerun with its output on
+   a full disk. It exited with 3, and the file was saved. The same command is then refused, since the
+   name is taken. Running the saved file instead prints `2 kept, 0 withdrawn, 0 new`, with no word of
+   lot 2. Running the file that was read, without `--save`, is the way to get the lost catalog.
+10. **One bale that fits nowhere can cost a farm its only lot.** This is gap 7 at its edge. These ten,
+    as weight/micron/strength, make a lot of six, in lots of 5 to 8 with `micron=0.5` and `strength=4`:
+
+        179/19/36  181/19.5/35  161/18.4/32  198/18.3/32  162/19/38
+        169/18/39  197/18.2/36  203/18.8/31  191/18.7/28  182/19.2/42
+
+    Add 180/30/35, and all eleven are left over. That bale meant fewer were placed in 796 of 3,000
+    drawn clips of ten.
+11. **Looser limits can sell fewer bales.** Of 3,000 clips of twelve, in lots of 4 to 6, 127 placed fewer
+    with a maximum of 12 (at worst 8, down from 12). With micron's tolerance at 0.6 in place of 0.5,
+    116 did. Just swapping the two `-t` options placed fewer in 448.
+12. **Ctrl-C or a kill during a save leaves a hidden file,** such as `.NAME.af63ee4c86020b22.saving~`.
+    Rule 13 in NOTES.md says that no partly written file is left, and README.md only that none is left
+    under the name. The next save under that name cleared it.
