@@ -845,3 +845,41 @@ test "--first-lot needs one value, once" with scenarios {
       and outcome.stderr.contains("--first-lot")
   })
 }
+
+const micron_options = "--min-bales 2 --max-bales 4 -t micron=0.5"
+
+test "going on from the newest saved file keeps a lot that's below a withdrawn one" with scenarios {
+  sale = "lot,{micron_header}501,1,A,100,18,\n501,2,A,100,21,\n,1,B,100,18,\n,2,B,100,18,\n"
+  saved = "lot,{micron_header},1,A,100,18,\n,2,A,100,21,\n101,1,B,100,18,\n101,2,B,100,18,\n"
+  late = ",1,AA,100,18,\n,2,AA,100,18,\n"
+  stdout = """
+    6 bales: 4 in 2 lots, 2 left over
+    Bales per lot: 2 to 4. Tolerances: micron 0.5.
+    Lots: 1 kept, 0 withdrawn, 1 new.
+
+    Lot 101: B, 2 bales
+      bale       weight  micron
+      1             100      18
+      2             100      18
+      whole lot     200      18
+
+    Lot 102: AA, 2 bales
+      bale       weight  micron
+      1             100      18
+      2             100      18
+      whole lot     200      18
+
+    Leftover: A bale 1, weight 100
+      Its micron of 18 is too far from its brand's other undeclared and fully tested bales. A lot needs 2 bales, and none is near enough to join it.
+
+    Leftover: A bale 2, weight 100
+      Its micron of 21 is too far from its brand's other undeclared and fully tested bales. A lot needs 2 bales, and none is near enough to join it.
+
+    """
+  with_tool(() => {
+    first = run_command("- {micron_options} --keep --first-lot 101 --save next.csv", input: sale)
+    expect first.stdout.contains("\nWithdrawn: lot 501, A\n") and read_file("next.csv") == saved
+    expect run_command("- {micron_options} --keep --first-lot 102", input: saved + late)
+      == CommandResult { stdout }
+  })
+}

@@ -1,7 +1,7 @@
 import random
 import ./catalog { OutOfNumbers }
 import ./samples { SampleLimits, bale, drawn_rerun, micron_limits }
-import ./wool { Reading }
+import ./wool { Amount, Reading }
 
 fn in_lot(lot: LotNumber?, micron: Reading, id: Str) -> Bale {
   Bale { ..bale(micron, id: id), published_lot: lot }
@@ -110,4 +110,46 @@ test "a rerun agrees with a plain reading of the rules" (seed: u32, sample_limit
 
   expect catalog.leftovers == fresh.leftovers
   expect catalog.withdrawn.map(withdrawal => Int(withdrawal.number)) == withdrawn
+}
+
+// This follows README.md's way through a whole sale, and keeps track of what the buyers were told.
+test "over many runs, no bale is in two published lots and no number is used twice" (seed: u32) {
+  var rng = random.new(seed), file = List<Bale>()
+  var on_offer = Map<Int, Text>(), ever_published = List<Int>(), has_lost_highest = false
+
+  // Each run has a block of unpublished numbers to hand, which may be below the earlier ones.
+  var blocks = List.filled_by(8, run => 1000 * (run + 1))
+  rng.shuffle(edit blocks)
+  for block in blocks {
+    for edit retested in file {
+      if rng.below(6) == 0 { retested.results = [Amount.units(1000 * rng.below(12))] }
+    }
+
+    for _ in 0..rng.below(5) {
+      file.push(in_lot(none, Amount.units(1000 * rng.below(12)), "{file.size} "))
+    }
+
+    first_lot: LotNumber? = if has_lost_highest or rng.below(2) == 0 { block } else { none }
+    catalog = rebuild_catalog(file, micron_limits(2, 4), first_lot)
+    for withdrawal in catalog.withdrawn {
+      expect on_offer.swap_remove(withdrawal.number) is not none
+      if ever_published.max() == withdrawal.number { has_lost_highest = true }
+    }
+
+    var printed = Map<Int, Text>()
+    for index, lot in catalog.lots {
+      number = catalog.numbering.number_of(index)
+      printed[number] = ids(lot.bales)
+      if not ever_published.has(number) {
+        ever_published.push(number)
+        on_offer[number] = ids(lot.bales)
+      }
+    }
+
+    // The newest catalog has every lot that hasn't been withdrawn, as it was first published.
+    expect printed == on_offer
+    for at, number in catalog.lot_numbers(file) {
+      file[at].published_lot = number.map(saved => LotNumber(saved))
+    }
+  }
 }
