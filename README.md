@@ -123,10 +123,13 @@ and its bales are lotted again with those that had no lot. New lots are numbered
 file's highest number, unless you give `--first-lot`. Without `--keep`, `--save` refuses a file that
 already has lot numbers.
 
-**A saved file doesn't remember withdrawn numbers.** So if a run withdraws the highest lot and makes
-no new one above it, a later run of its saved file may give that number to other bales. After such a
-run, make your next changes in the file that it read. A later `--first-lot` can reuse any number that
-an earlier run withdrew, so give it only numbers that have never been published.
+**Save every run that you publish, and always go on from the newest saved file.** An older file
+doesn't know of the lots made since, so their bales could be published twice.
+
+**Once the highest number has been withdrawn, give `--first-lot` numbers that were never published,**
+on every later run. A saved file doesn't remember withdrawn numbers, so the program can't stop one
+from going to other bales. Whenever you give `--first-lot N`, check N, N+1 and so on against all of
+your earlier catalogs.
 
 ## Starting at another number
 If the sale gives you a block of lot numbers, add `--first-lot N`, where N is from 1 to 999999999:
