@@ -1,10 +1,7 @@
 # Notes
 
 ## Open questions about the spec
-1. With `--keep`, what should happen if `--first-lot` would give a new lot a number that the file
-   already has, kept or withdrawn? The ticket doesn't say, and rule 11 forbids using it. For now the
-   run is refused, with exit 1. It could skip such numbers instead, but then the lots wouldn't be N,
-   N+1 and so on, and might run into another broker's block.
+None.
 
 ## Rules that must always hold
 1. Every bale in a lot is within tolerance of that lot's final average, on every test.
