@@ -883,3 +883,105 @@ test "going on from the newest saved file keeps a lot that's below a withdrawn o
       == CommandResult { stdout }
   })
 }
+
+test "a bale that's marked none or nil is sold with the clean bales" with scenarios {
+  input = """
+    bale,brand,weight,micron,declarations
+    1,GLENROY,192,18.2,none
+    2,GLENROY,185,18.4,dark fibers
+    3,GLENROY,198,18.3,
+    4,GLENROY,181,18.5,NIL
+
+    """
+  stdout = """
+    4 bales: 3 in 1 lot, 1 left over
+    Bales per lot: 2 to 4. Tolerances: micron 0.5.
+
+    Lot 1: GLENROY, 3 bales
+      bale       weight  micron
+      1             192   18.2
+      3             198   18.3
+      4             181   18.5
+      whole lot     571   18.33
+
+    Leftover: GLENROY bale 2, weight 185
+      DECLARED: dark fibers
+      A lot needs 2 bales, and its brand has only 1 declared and fully tested.
+
+    """
+  with_tool(() => {
+    expect run_command("- {micron_options}", input: input) == CommandResult { stdout }
+  })
+}
+
+test "every entry but a bare none or nil is still a declaration" with scenarios {
+  input = """
+    bale,brand,weight,micron,declarations
+    1,GLENROY,192,18.2,Nil; wire
+    2,GLENROY,185,18.4,none seen
+    3,GLENROY,198,18.3,n/a
+    4,GLENROY,181,18.5,None; nil
+
+    """
+  stdout = """
+    4 bales: 3 in 1 lot, 1 left over
+    Bales per lot: 2 to 4. Tolerances: micron 0.5.
+
+    Lot 1: GLENROY, 3 bales
+      DECLARED: wire
+      DECLARED: none seen
+      DECLARED: n/a
+      bale       weight  micron  declarations
+      1             192  18.2    wire
+      2             185  18.4    none seen
+      3             198  18.3    n/a
+      whole lot     575  18.299
+
+    Leftover: GLENROY bale 4, weight 181
+      A lot needs 2 bales, and its brand has only 1 undeclared and fully tested.
+
+    """
+  with_tool(() => {
+    expect run_command("- {micron_options}", input: input) == CommandResult { stdout }
+  })
+}
+
+test "a published lot is judged with none and nil as clean" with scenarios {
+  input = """
+    lot,bale,brand,weight,micron,declarations
+    1,1,GLENROY,192,18.2,none
+    1,2,GLENROY,185,18.4,dark fibers
+    ,3,GLENROY,198,18.3,
+    2,1,KIA ORA,195,20.1,nil
+    2,2,KIA ORA,190,20.3,nil
+
+    """
+  stdout = """
+    5 bales: 4 in 2 lots, 1 left over
+    Bales per lot: 2 to 4. Tolerances: micron 0.5.
+    Lots: 1 kept, 1 withdrawn, 1 new.
+
+    Withdrawn: lot 1, GLENROY
+      Bale 2 is declared, and bale 1 isn't.
+
+    Lot 2: KIA ORA, 2 bales
+      bale       weight  micron
+      1             195  20.1
+      2             190  20.3
+      whole lot     385  20.199
+
+    Lot 3: GLENROY, 2 bales
+      bale       weight  micron
+      1             192  18.2
+      3             198  18.3
+      whole lot     390  18.251
+
+    Leftover: GLENROY bale 2, weight 185
+      DECLARED: dark fibers
+      A lot needs 2 bales, and its brand has only 1 declared and fully tested.
+
+    """
+  with_tool(() => {
+    expect run_command("- {micron_options} --keep", input: input) == CommandResult { stdout }
+  })
+}
