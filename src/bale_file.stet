@@ -141,13 +141,17 @@ fn read_result(text: Str, test: Str) -> Reading? {
   reading
 }
 
+spec fn is_declaration(entry: Str) -> Bool {
+  not entry.is_empty() and entry.lower_ascii() != "none" and entry.lower_ascii() != "nil"
+}
+
 fn read_declarations(text: Str) -> List<Text> {
   claim every part in text.split(';') {
-    unicode.trim(part).is_empty() or result.has(unicode.trim(part))
+    if is_declaration(unicode.trim(part)) { result.has(unicode.trim(part)) }
   }
 
   claim every declared in result {
-    not declared.is_empty() and any part in text.split(';') { unicode.trim(part) == declared }
+    is_declaration(declared) and any part in text.split(';') { unicode.trim(part) == declared }
   }
 
   var declarations = List<Text>()

@@ -129,6 +129,30 @@ test "a cell that looks blank declares nothing" {
   expect read_text("{header}1,A,100,18,\u{200b}\n") == [bale(18)]
 }
 
+const clean_entries: List<Text> = ["", "none", "nil", "no\u{ad}ne", "nil\u{200b}"]
+
+const declaring_entries: List<Text> = [
+  "wire", "none seen", "n/a", "no", "-", "0", "nil.", "nil nil", "none, wire", "vanilla", "níl",
+]
+
+test "a cell declares each entry but a bare none or nil, and is saved as written" (seed: u32) {
+  var rng = random.new(seed), entries = List<Text>(), declared = List<Text>()
+  for _ in 0..1 + rng.below(4) {
+    is_clean = rng.below(3) > 0
+    choices = if is_clean { clean_entries } else { declaring_entries }
+    entry = choices[rng.below(choices.size)].char_list()
+      .map(char => if rng.below(2) == 0 { unicode.upper("{char}") } else { "{char}" })
+      .join("")
+    if not is_clean { declared.push_unique(entry) }
+    entries.push(" ".repeat(rng.below(2)) + entry + "\u{a0}".repeat(rng.below(2)))
+  }
+
+  cell = entries.join(";")
+  text = "{header}1,A,100,18,\"{cell}\"\n"
+  expect read_text(text)[0].declarations == declared
+  expect csv.rows(with_lots(text, [none]), ',')[1][5] == cell
+}
+
 test "a bad weight is refused" {
   weight = each("0", "-5", "1000000.001", "100.0005", "190kg", "99999999999999999999")
   expect read_text("{header}1,A,{weight},18,\n") fails InvalidFile {
