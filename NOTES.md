@@ -6,7 +6,8 @@ None.
 ## Rules that must always hold
 1. Every bale in a lot is within tolerance of that lot's final average, on every test.
 2. The average that a buyer reads is the average by weight of the lot's bales.
-3. Whatever a grower declared on a bale appears on its lot, and nothing else is declared there.
+3. Whatever a grower declared on a bale appears on its lot, and nothing else is declared there. Every
+   entry is a declaration but a bare `none` or `nil`, in any case.
 4. No bale is lost or sold twice: each is in exactly one lot, or among the leftovers.
 5. A lot holds one brand only, and a clean bale never shares one with a declared bale.
 6. No lot is smaller or larger than the clerk's limits.
@@ -32,8 +33,6 @@ None.
   exactly at the tolerance is within it.
 - A file needn't end with a line break, so one that was cut short may be accepted.
 - A minimum of several hundred bales works, but may take minutes.
-- Only a cell that's blank, apart from any `;`, means that nothing was declared. `none` or `nil` is
-  printed as a declaration.
 - Ten or fewer bales are regrouped only if that places more of them. Among the groupings that place
   the most, none is preferred for its number of lots or their weight.
 - Declared bales of one brand may share a lot even if they declare different things.

@@ -43,7 +43,7 @@ The file is CSV in UTF-8, or `-` for standard input. Its columns may come in any
 | `bale` | the bale's id, which is unique within its brand |
 | `brand` | the farm's mark |
 | `weight` | the weight, in any one unit |
-| `declarations` | declared contamination, separated by `;`. Leave it blank if there's none |
+| `declarations` | declared contamination, separated by `;`. For a clean bale, a blank, `none` or `nil` |
 | `lot` | with `--keep`, the bale's published lot, from 1 to 999999999. Leave it blank if there's none |
 | any other | a lab result. Give it a `-t NAME=AMOUNT`, or `--ignore NAME` if it isn't a test |
 
@@ -55,6 +55,10 @@ twice. Names keep their case and their zeros in the catalog.
 
 Numbers may have three decimals, and go up to a million. A bale with a blank result is left over.
 Declared bales get lots of their own, so a clean bale is never sold under another's declaration.
+
+An entry in the declarations that's just `none` or `nil`, in any case, declares nothing and isn't
+printed, so `nil; wire` declares only wire. **Every other entry is a declaration,** even `none seen`,
+`n/a` or `no`, and puts its bale with the declared ones. A saved file keeps the cell as it was written.
 
 **A file that was cut short may be accepted,** since it needn't end with a line break. Check the
 count of bales on the catalog's first line against your own. A cut inside the last row's last cell
@@ -168,7 +172,8 @@ The proofs start once the file and the options have been read, and end at the pr
 take the library's sort on trust. Three gaps apply to every rule below:
 - **Reading is only tested.** That includes that each row becomes a bale with the right brand, weight,
   results, declarations and lot number, and which spellings count as the same name. The one proved
-  step is that splitting a cell of declarations loses none and adds none.
+  step is that splitting a cell of declarations gives every entry but a blank, `none` or `nil`, and
+  nothing else.
 - **The proofs are about runs that print a whole catalog.** That a good file with good options gets
   one is only tested, and so are the error messages and the exit codes.
 - **Wording is only tested.** That covers the summary and its counts, the sentences that give reasons,

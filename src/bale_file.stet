@@ -141,6 +141,9 @@ fn read_result(text: Str, test: Str) -> Reading? {
   reading
 }
 
+// Any other entry is printed, even "no" or "n/a", since a wrong guess would hide contamination.
+const nothing_to_declare: List<Text> = ["", "none", "nil"]
+
 spec fn is_declaration(entry: Str) -> Bool {
   not entry.is_empty() and entry.lower_ascii() != "none" and entry.lower_ascii() != "nil"
 }
@@ -156,8 +159,8 @@ fn read_declarations(text: Str) -> List<Text> {
 
   var declarations = List<Text>()
   for part in text.split(';') {
-    declared = unicode.trim(part)
-    if not declared.is_empty() { declarations.push_unique(declared) }
+    entry = unicode.trim(part)
+    if not nothing_to_declare.has(entry.lower_ascii()) { declarations.push_unique(entry) }
   }
 
   declarations
