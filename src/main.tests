@@ -985,3 +985,44 @@ test "a published lot is judged with none and nil as clean" with scenarios {
     expect run_command("- {micron_options} --keep", input: input) == CommandResult { stdout }
   })
 }
+
+const sale_with_late_brand = """
+  lot,bale,brand,weight,micron,declarations
+  1,1,GLENROY,192,18.2,
+  1,2,GLENROY,185,18.4,
+  ,1,ARDEN,201,17.4,
+  ,2,ARDEN,199,17.6,
+
+  """
+
+test "forgetting --keep is refused with advice to add it" with scenarios {
+  message = `line 1: the column "lot" may hold published lots. Add --keep to keep them. `
+    + "With --ignore lot, their numbers may go to other bales"
+  with_tool(() => {
+    expect run_command("- {micron_options}", input: sale_with_late_brand) == refused(1, message)
+  })
+}
+
+test "--ignore lot numbers the sale afresh" with scenarios {
+  stdout = """
+    4 bales: 4 in 2 lots, 0 left over
+    Bales per lot: 2 to 4. Tolerances: micron 0.5.
+
+    Lot 1: ARDEN, 2 bales
+      bale       weight  micron
+      1             201    17.4
+      2             199    17.6
+      whole lot     400    17.5
+
+    Lot 2: GLENROY, 2 bales
+      bale       weight  micron
+      1             192  18.2
+      2             185  18.4
+      whole lot     377  18.298
+
+    """
+  with_tool(() => {
+    expect run_command("- {micron_options} --ignore lot", input: sale_with_late_brand)
+      == CommandResult { stdout }
+  })
+}
