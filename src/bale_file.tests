@@ -307,11 +307,26 @@ test "a lot number can't be on two brands" {
     == "6: the brand a is written A on line 3"
 }
 
-test "the lot column is needed for published lots, and is otherwise like any other" {
+test "the lot column is needed for published lots, and may otherwise be ignored" {
   expect refusal(header, :published) == `1: there's no column called "lot"`
-  expect refusal("lot,{header}") == `1: the column "lot" needs either a --tolerance or an --ignore`
   expect read_bales("lot,{header}4a,1,A,100,18,\n", micron_limits(1, 1).tests, ["lot"])
     == [bale(18)]
+}
+
+test "an unexplained lot column gets a warning, however it's headed and whatever it holds" (
+  marks: List<(u8, u8)>,
+  cell: Text,
+) {
+  heading = respelled(each("lot", "LOT", " Lot "), false, " ", marks)
+  warning = `1: the column "lot" may hold published lots. Add --keep to keep them. `
+    + "With --ignore lot, their numbers may go to other bales"
+  expect refusal("{heading},{header}") == warning
+  expect refusal("{header.trim()},{heading}\n1,A,100,18,,{cell}\n") == warning
+
+  // Of two unexplained columns, the first is reported.
+  expect refusal("{heading},lots,{header}") == warning
+  expect refusal("lots,{heading},{header}")
+    == `1: the column "lots" needs either a --tolerance or an --ignore`
 }
 
 test "a saved file gains a first column and loses its blank rows, and keeps all other text" {
