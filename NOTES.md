@@ -60,7 +60,8 @@ None.
 - A lot number is digits, worth 1 to 999999999. A file is refused if it has anything else there, if a
   number is on two brands, or if its new lots would pass 999999999. A row's bad lot number is
   reported before a clash of its names, and a number on two brands after one.
-- With `--keep` or `--save`, `lot` can't be a test or be ignored. Without them it's like any column.
+- With `--keep` or `--save`, `lot` can't be a test or be ignored. Without them it has to be one or
+  the other, like any column, but its refusal advises `--keep`. The first unexplained column is named.
 - A saved file has the text of every other heading and cell, spaces included, and no blank rows. It
   has a byte-order mark or CR LF line endings if the file that was read had them.
 - If the name given to `--save` is taken, that's reported before any mistake in the file. The file is

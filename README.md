@@ -125,7 +125,8 @@ That prints:
 A published lot that still meets every rule keeps its number and its bales. Any other is withdrawn,
 and its bales are lotted again with those that had no lot. New lots are numbered from one above the
 file's highest number, unless you give `--first-lot`. Without `--keep`, `--save` refuses a file that
-already has lot numbers.
+already has lot numbers. With neither, a file that has a `lot` column is refused, with advice to add
+`--keep`. `--ignore lot` gets past that, but may give the published numbers to other bales.
 
 **Save every run that you publish, and always go on from the newest saved file.** An older file
 doesn't know of the lots made since, so their bales could be published twice.

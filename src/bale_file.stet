@@ -23,6 +23,7 @@ pub type Problem =
   | not_csv(csv.ErrorKind)
   | missing_column(name: Text)
   | unknown_column(name: Text)
+  | unexplained_lot_column
   | cell_without_heading
   | line_break_in_cell
   | blank(column: Text)
@@ -42,6 +43,10 @@ pub fn Problem.message(self) -> Text {
     :not_csv(kind) => "{kind.message()}"
     :missing_column(name) => "there's no column called \"{name}\""
     :unknown_column(name) => "the column \"{name}\" needs either a --tolerance or an --ignore"
+    :unexplained_lot_column => {
+      "the column \"lot\" may hold published lots. Add --keep to keep them. "
+        + "With --ignore lot, their numbers may go to other bales"
+    }
     :cell_without_heading => "there's a value in a column that has no heading"
     :line_break_in_cell => "a cell runs over several lines. Is a closing quote missing?"
     :blank(column) => "the {column} is blank"
@@ -115,7 +120,12 @@ fn check_headings(headings: [Text], tests: [LabTest], ignored: [Text], lot_colum
 
   for name in named {
     is_known = needed.has(name) or ignored.any(other => column_key(other) == name)
-    if not is_known { fail Problem.unknown_column(name) }
+    if is_known { continue }
+    fail if name == lot_heading {
+      Problem.unexplained_lot_column
+    } else {
+      Problem.unknown_column(name)
+    }
   }
 }
 
