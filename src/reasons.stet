@@ -7,6 +7,7 @@ import ./lots {
   Lot, all_within_limits, find_outlier, has_every_result, is_valid_lot, is_within, result_of,
   share_pool, weight_of,
 }
+import ./strays { are_near, are_near_on_all_tests, is_near }
 import ./wool { Bale, Limits, Pool }
 
 // Tests and lots are given by their indexes. A count of bales includes the leftover itself.
@@ -25,15 +26,6 @@ pub type Reason =
 // The bales that share this one's pool and are fully tested, wherever they ended up.
 pub spec fn peers_of(bale: Bale, bales: [Bale], limits: Limits) -> [Bale] {
   bales.filter(peer => share_pool(peer, bale) and has_every_result(peer, limits))
-}
-
-pub spec fn are_near(a: Bale, b: Bale, test: Int, limits: Limits) -> Bool {
-  0 <= test < limits.tests.size
-    and (result_of(a, test) - result_of(b, test)).abs() <= 2 * limits.tests[test].tolerance.units
-}
-
-pub spec fn are_near_on_all_tests(a: Bale, b: Bale, limits: Limits) -> Bool {
-  every test in 0..limits.tests.size { are_near(a, b, test, limits) }
 }
 
 // What the first four reasons assert about a bale and its peers.
@@ -174,14 +166,6 @@ fn peers_by_pool(catalog: Catalog, limits: Limits) -> Map<Pool, Peers> {
   }
 
   pools
-}
-
-// Two bales in one lot are both within tolerance of its average, so within twice that of each
-// other.
-fn is_near(a: Bale, b: Bale, test: Int, limits: Limits) -> Bool {
-  claim result == are_near(a, b, test, limits)
-
-  (a.reading(test).units - b.reading(test).units).abs() <= 2 * limits.tests[test].tolerance.units
 }
 
 fn why_no_lot_is_possible(bale: Bale, peers: [Bale], limits: Limits) -> Reason? {
