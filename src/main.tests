@@ -275,6 +275,106 @@ test "untested bales and those of the other kind don't stop a clip from counting
   expect_catalog("--min-bales 4 --max-bales 12", rows, stdout)
 }
 
+test "an eleventh bale that fits nowhere doesn't cost a clip its lot" with scenarios {
+  rows = """
+    1,GLENROY,179,19,36,
+    2,GLENROY,181,19.5,35,
+    3,GLENROY,161,18.4,32,
+    4,GLENROY,198,18.3,32,
+    5,GLENROY,162,19,38,
+    6,GLENROY,169,18,39,
+    7,GLENROY,197,18.2,36,
+    8,GLENROY,203,18.8,31,
+    9,GLENROY,191,18.7,28,
+    10,GLENROY,182,19.2,42,
+    11,GLENROY,180,30,35,
+    """
+  stdout = """
+    11 bales: 6 in 1 lot, 5 left over
+    Bales per lot: 5 to 8. Tolerances: micron 0.5, strength 4.
+
+    Lot 1: GLENROY, 6 bales
+      bale       weight  micron  strength
+      1             179  19        36
+      3             161  18.4      32
+      4             198  18.3      32
+      5             162  19        38
+      7             197  18.2      36
+      8             203  18.8      31
+      whole lot    1100  18.606    34.066
+
+    Leftover: GLENROY bale 2, weight 181
+      If it joined lot 1, the nearest, it would be more than 0.5 from the average micron. No new lot was found for it.
+
+    Leftover: GLENROY bale 6, weight 169
+      If it joined lot 1, the nearest, it would be more than 0.5 from the average micron. No new lot was found for it.
+
+    Leftover: GLENROY bale 9, weight 191
+      If it joined lot 1, the nearest, it would be more than 4 from the average strength. No new lot was found for it.
+
+    Leftover: GLENROY bale 10, weight 182
+      If it joined lot 1, the nearest, it would be more than 0.5 from the average micron. No new lot was found for it.
+
+    Leftover: GLENROY bale 11, weight 180
+      Its micron of 30 is too far from its brand's other undeclared and fully tested bales. A lot needs 5 bales, and none is near enough to join it.
+
+    """
+  expect_catalog("--min-bales 5 --max-bales 8", rows, stdout)
+}
+
+test "strays that are near each other don't stop a clip from counting as small" with scenarios {
+  rows = """
+    1,KIA ORA,201,18.6,42,
+    2,KIA ORA,160,18.3,31,
+    3,KIA ORA,157,18.8,35,
+    4,KIA ORA,180,19,33,
+    5,KIA ORA,203,18.9,33,
+    6,KIA ORA,163,19,36,
+    7,KIA ORA,162,18.2,36,
+    8,KIA ORA,204,18.6,30,
+    9,KIA ORA,200,17.9,29,
+    10,KIA ORA,202,19.3,42,
+    11,KIA ORA,171,21.2,30,
+    12,KIA ORA,166,21.4,29,
+    13,KIA ORA,174,21.3,31,
+    """
+  stdout = """
+    13 bales: 7 in 1 lot, 6 left over
+    Bales per lot: 4 to 12. Tolerances: micron 0.5, strength 4.
+
+    Lot 1: KIA ORA, 7 bales
+      bale       weight  micron  strength
+      2             160  18.3       31
+      3             157  18.8       35
+      4             180  19         33
+      5             203  18.9       33
+      6             163  19         36
+      7             162  18.2       36
+      8             204  18.6       30
+      whole lot    1229  18.695     33.29
+
+    Leftover: KIA ORA bale 1, weight 201
+      If it joined lot 1, the nearest, it would be more than 4 from the average strength. No new lot was found for it.
+
+    Leftover: KIA ORA bale 9, weight 200
+      If it joined lot 1, the nearest, it would be more than 0.5 from the average micron. No new lot was found for it.
+
+    Leftover: KIA ORA bale 10, weight 202
+      If it joined lot 1, the nearest, it would be more than 0.5 from the average micron. No new lot was found for it.
+
+    Leftover: KIA ORA bale 11, weight 171
+      Its micron of 21.2 is too far from its brand's other undeclared and fully tested bales. A lot needs 4 bales, and only 2 are near enough to join it.
+
+    Leftover: KIA ORA bale 12, weight 166
+      Its micron of 21.4 is too far from its brand's other undeclared and fully tested bales. A lot needs 4 bales, and only 2 are near enough to join it.
+
+    Leftover: KIA ORA bale 13, weight 174
+      Its micron of 21.3 is too far from its brand's other undeclared and fully tested bales. A lot needs 4 bales, and only 2 are near enough to join it.
+
+    """
+  expect_catalog("--min-bales 4 --max-bales 12", rows, stdout)
+}
+
 const sale_limits = "--min-bales 2 --max-bales 4 -t micron=0.5 -t strength=4"
 const lot_header = "lot,bale,brand,weight,micron,strength,declarations\n"
 
