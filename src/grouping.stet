@@ -8,6 +8,7 @@ import ./lots {
   all_within_limits, has_every_result, is_valid_lot, result_of, share_pool, weight_of,
   weighted_sum_of,
 }
+import ./strays { is_stray }
 import ./wool { Bale, Limits, Pool }
 
 // The search of one pool. A bale is known by its position in `bales`.
@@ -293,7 +294,9 @@ fn lots_in_pool(take bales: List<Bale>, limits: Limits) -> List<List<Size>> {
     is_placed(at, result) or fits_none(bale, result, old bales, limits)
   }
 
-  claim if old bales.size <= 10 { places_most(result, old bales, limits) }
+  claim if (old bales).count(bale => not is_stray(bale, old bales, limits)) <= 10 {
+    places_most(result, old bales, limits)
+  }
 
   if bales.size > small_pool { return grown_lots(bales, limits) }
   grown = grown_lots(bales, limits)

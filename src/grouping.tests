@@ -201,12 +201,47 @@ test "of ten or fewer tested bales of one kind, as many are placed as any groupi
   expect plan_lots(sale.reversed(), limits).lot_of == plan_lots(sale, limits).lot_of.reversed()
 }
 
-test "the grown lots are kept if no others place more, or if there are over ten bales" {
+// The bales that have at least the minimum within twice the tolerance, on every test.
+fn without_strays(clip: [Bale], limits: Limits) -> List<Bale> {
+  clip.filter(member => {
+    var near = copy clip
+    for test, lab_test in limits.tests {
+      near.retain(other => {
+        (other.reading(test).units - member.reading(test).units).abs()
+          <= 2 * lab_test.tolerance.units
+      })
+    }
+
+    near.size >= limits.min_bales
+  })
+}
+
+test "strays don't count toward the ten, and lots are regrouped only to place more" (seed: u32) {
+  var rng = random.new(seed)
+  limits = drawn_limits(edit rng)
+  var clip = drawn_clip(edit rng, 11 + rng.below(6))
+
+  // These may end up alone, near each other, or just within reach of the rest.
+  for edit moved in clip[8..] {
+    moved.results[rng.below(limits.tests.size)] = Amount.units(14_000 + 500 * rng.below(20))
+  }
+
+  rng.shuffle(edit clip)
+  others = without_strays(clip, limits)
+  found = lots_in_pool(clip, limits)
+  grown = grown_lots(clip, limits)
+  if others.size <= 10 { expect count_placed(found) == most_placeable(others, limits) }
+  if others.size > 10 or count_placed(found) == count_placed(grown) { expect found == grown }
+}
+
+test "the grown lots are kept if no others place more, or if over ten bales aren't strays" {
   var rng = random.new(1), improved = 0
   for _ in 0..100 {
     limits = drawn_limits(edit rng)
     large = drawn_clip(edit rng, 11)
-    expect lots_in_pool(large, limits) == grown_lots(large, limits)
+    if without_strays(large, limits).size > 10 {
+      expect lots_in_pool(large, limits) == grown_lots(large, limits)
+    }
 
     small = large[..10]
     found = lots_in_pool(small, limits)

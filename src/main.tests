@@ -322,6 +322,37 @@ test "an eleventh bale that fits nowhere doesn't cost a clip its lot" with scena
   expect_catalog("--min-bales 5 --max-bales 8", rows, stdout)
 }
 
+test "a bale is a stray even if kept, untested, declared or other brands' bales are near"
+    with scenarios {
+  input = """
+    lot,bale,brand,weight,micron,strength,declarations
+    ,1,GLENROY,179,19,36,
+    ,2,GLENROY,181,19.5,35,
+    ,3,GLENROY,161,18.4,32,
+    ,4,GLENROY,198,18.3,32,
+    ,5,GLENROY,162,19,38,
+    ,6,GLENROY,169,18,39,
+    ,7,GLENROY,197,18.2,36,
+    ,8,GLENROY,203,18.8,31,
+    ,9,GLENROY,191,18.7,28,
+    ,10,GLENROY,182,19.2,42,
+    ,11,GLENROY,180,30,35,
+
+    """
+  (lot, brand, strength, declared) = each(
+    ("1", "GLENROY", "35", ""),
+    ("", "GLENROY", "", ""),
+    ("", "GLENROY", "35", "wire"),
+    ("", "ARDEN", "35", ""),
+  )
+  near = List.filled_by(5, at => "{lot},{12 + at},{brand},180,30,{strength},{declared}\n")
+  command = "- --min-bales 5 --max-bales 8 -t micron=0.5 -t strength=4 --keep"
+  with_tool(() => {
+    expect run_command(command, input: input + near.join("")).stdout
+      .contains(": GLENROY, 6 bales\n")
+  })
+}
+
 test "strays that are near each other don't stop a clip from counting as small" with scenarios {
   rows = """
     1,KIA ORA,201,18.6,42,

@@ -11,6 +11,11 @@ pub spec fn are_near_on_all_tests(a: Bale, b: Bale, limits: Limits) -> Bool {
   every test in 0..limits.tests.size { are_near(a, b, test, limits) }
 }
 
+// `peers` are the bales that it might be lotted with, and itself.
+pub spec fn is_stray(bale: Bale, peers: [Bale], limits: Limits) -> Bool {
+  peers.count(peer => are_near_on_all_tests(bale, peer, limits)) < limits.min_bales
+}
+
 // Two bales in one lot are both within tolerance of its average, so within twice that of each
 // other.
 pub fn is_near(a: Bale, b: Bale, test: Int, limits: Limits) -> Bool {
