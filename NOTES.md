@@ -17,7 +17,8 @@ None.
    leading zeros. Such a file is refused.
 10. Of a brand's ten or fewer fully tested bales of one kind, no other grouping would leave fewer
     over. Each kind is counted apart, and a bale that lacks a result or is in a kept lot isn't
-    counted.
+    counted. Nor is a stray: a bale with fewer than the minimum of those bales, itself and other
+    strays included, within twice the tolerance of it on every test.
 11. With `--keep` or `--save`, each lot number in a file that's accepted is either printed with
     exactly the bales that the file gives it, or listed as withdrawn. It's never given to other
     bales.
@@ -33,8 +34,8 @@ None.
   exactly at the tolerance is within it.
 - A file needn't end with a line break, so one that was cut short may be accepted.
 - A minimum of several hundred bales works, but may take minutes.
-- Ten or fewer bales are regrouped only if that places more of them. Among the groupings that place
-  the most, none is preferred for its number of lots or their weight.
+- Ten or fewer bales, strays aside, are regrouped only if that places more of them. Among the
+  groupings that place the most, none is preferred for its number of lots or their weight.
 - Declared bales of one brand may share a lot even if they declare different things.
 - A leftover's reason speaks of one lot at most: the one whose averages are nearest to its results.
   That's measured in tolerances, on the test where it's furthest. A test with a tolerance of 0 comes

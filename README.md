@@ -156,10 +156,13 @@ It grows each lot from the bale with the lowest results, adding whichever bale k
 tightest. Then it places leftovers, in lots with room or in new lots of bales that others can spare.
 With `--keep`, all of this section is about the bales that are in no kept lot.
 
-Where a brand has ten or fewer fully tested bales of one kind (declared or not), it then tries every
-grouping, and takes one of the best if that places more. For eleven or more it doesn't, so a better
-one may exist. On clips of ten bales with one lab test, growing lots alone places over 98% as many
-bales as the best grouping does. With two tests that was measured at about 96%, and with three at 93%.
+Among a brand's fully tested bales of one kind (declared or not), a bale is a *stray* if fewer than the
+minimum, itself included, are within twice the tolerance of it on every test. No lot could hold it.
+
+Where ten or fewer of those bales aren't strays, it then tries every grouping, and takes one of the
+best if that places more. For eleven or more it doesn't, so a better one may exist. On clips of ten
+bales with one lab test, growing lots alone places over 98% as many bales as the best grouping does.
+With two tests that was measured at about 96%, and with three at 93%.
 
 100,000 bales in clips of ten take about 3 s with three tests, and a million about 30 s.
 A million bales, at 100 to a brand, take about 6 s and 700 MB. Time grows with the square of a
@@ -191,9 +194,10 @@ take the library's sort on trust. Three gaps apply to every rule below:
 
 **Proved of the search for new lots:**
 - No leftover could simply be added to a new lot.
-- Given ten or fewer fully tested bales of one brand and kind (declared or not), the search places as
-  many as any grouping could. Handing it just those bales, and putting all its lots in the catalog,
-  are only tested. For eleven or more, that it leaves few over is only tested.
+- Given a brand's fully tested bales of one kind (declared or not), of which ten or fewer aren't strays,
+  the search places as many as any grouping of them all could. Handing it just those bales, and putting
+  all its lots in the catalog, are only tested. For eleven or more, that it leaves few over is only
+  tested.
 
 **Proved of a run with `--keep`:**
 - Each lot number in the file is either kept, with exactly the bales that the file gives it, or

@@ -1,6 +1,6 @@
 // The search for lots. It aims for few leftovers, but only in a small pool does it try every
 // possible grouping.
-part small_pools, proofs/grouping, proofs/small_pools
+part small_pools, proofs/grouping, proofs/small_pools, proofs/strays
 
 import ./blend { Blend }
 import ./catalog { Catalog, Plan, bales_in, positions_in }
@@ -8,7 +8,7 @@ import ./lots {
   all_within_limits, has_every_result, is_valid_lot, result_of, share_pool, weight_of,
   weighted_sum_of,
 }
-import ./strays { is_stray }
+import ./strays { all_but_strays, are_all_but_strays, are_near_on_all_tests, is_stray }
 import ./wool { Bale, Limits, Pool }
 
 // The search of one pool. A bale is known by its position in `bales`.
@@ -286,7 +286,8 @@ fn count_placed(groups: [List<Size>]) -> Int {
   groups.sum(members => members.size)
 }
 
-// The grown lots are kept, unless the pool is small and another grouping places more bales.
+// The grown lots are kept, unless the pool is small, strays aside, and another grouping places
+// more.
 fn lots_in_pool(take bales: List<Bale>, limits: Limits) -> List<List<Size>> {
   proved require is_one_pool(bales, limits)
   claim is_grouping(result, old bales, limits)
@@ -298,19 +299,16 @@ fn lots_in_pool(take bales: List<Bale>, limits: Limits) -> List<List<Size>> {
     places_most(result, old bales, limits)
   }
 
-  if bales.size > small_pool { return grown_lots(bales, limits) }
+  usable = all_but_strays(bales, limits, small_pool) else return grown_lots(bales, limits)
   grown = grown_lots(bales, limits)
-  if count_placed(grown) == bales.size {
-    prove every other: [List<Size>] {
-      if is_grouping(other, bales, limits) { placed_in(other) <= bales.size }
-    } by {
-      no_more_than_all(other, bales, limits)
-    }
-
+  if count_placed(grown) == usable.size {
+    proof placing_all_but_strays_is_best(grown, usable, bales, limits)
     return grown
   }
 
-  best = best_lots(bales, limits)
+  found = best_lots(usable.map(at => bales[at]), limits)
+  best = found.map(members => members.map(member => usable[member]))
+  proof strays_change_nothing(best, found, usable, bales, limits)
   if count_placed(best) <= count_placed(grown) { return grown }
   proof best_has_no_room(best, bales, limits)
   best

@@ -23,3 +23,46 @@ pub fn is_near(a: Bale, b: Bale, test: Int, limits: Limits) -> Bool {
 
   (a.reading(test).units - b.reading(test).units).abs() <= 2 * limits.tests[test].tolerance.units
 }
+
+fn has_enough_near(bale: Bale, peers: [Bale], limits: Limits) -> Bool {
+  claim result == not is_stray(bale, peers, limits)
+
+  tests = List.filled_by(limits.tests.size, test => test)
+  var count = 0
+  for at, peer in peers {
+    invariant count < limits.min_bales
+    invariant count == peers[..at].count(done => are_near_on_all_tests(bale, done, limits))
+
+    if tests.all(test => is_near(bale, peer, test, limits)) { count += 1 }
+    if count == limits.min_bales { return true }
+  }
+
+  false
+}
+
+// Whether these are the positions of all the bales that aren't strays.
+pub spec fn are_all_but_strays(positions: [Size], bales: [Bale], limits: Limits) -> Bool {
+  (every at in positions { at < bales.size })
+    and positions.all_distinct(at => at)
+    and every at, bale in bales { positions.has(at) == not is_stray(bale, bales, limits) }
+}
+
+// Returns none as soon as there are more than `most`, so that a large pool costs little.
+pub fn all_but_strays(bales: [Bale], limits: Limits, most: Size) -> List<Size>? {
+  claim (result is none) == (bales.count(bale => not is_stray(bale, bales, limits)) > most)
+  claim if result is some(found) {
+    found.size <= most and are_all_but_strays(found, bales, limits)
+  }
+
+  var found = List<Size>()
+  for at, bale in bales {
+    invariant found.size == bales[..at].count(done => not is_stray(done, bales, limits)) <= most
+    invariant (every done in found { done < at }) and found.all_distinct(done => done)
+    invariant every done in 0..at { found.has(done) == not is_stray(bales[done], bales, limits) }
+
+    if has_enough_near(bale, bales, limits) { found.push(at) }
+    if found.size > most { return none }
+  }
+
+  found
+}

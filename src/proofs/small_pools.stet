@@ -28,9 +28,8 @@ proof fn listed_once(groups: [List<Size>], bales: [Bale], limits: Limits) {
 
 // If a leftover fitted one of the lots, adding it would place more.
 proof fn best_has_no_room(groups: [List<Size>], bales: [Bale], limits: Limits) {
-  require bales.size <= small_pool,
-    is_grouping(groups, bales, limits),
-    places_most(groups, bales, limits)
+  require bales.size <= 1 << 48  // That's the most that a list holds.
+  require is_grouping(groups, bales, limits), places_most(groups, bales, limits)
   claim every at, bale in bales {
     is_placed(at, groups) or fits_none(bale, groups, bales, limits)
   }
@@ -51,9 +50,8 @@ proof fn leftover_does_not_fit(
   bales: [Bale],
   limits: Limits,
 ) {
-  require bales.size <= small_pool,
-    is_grouping(groups, bales, limits),
-    places_most(groups, bales, limits)
+  require bales.size <= 1 << 48  // That's the most that a list holds.
+  require is_grouping(groups, bales, limits), places_most(groups, bales, limits)
   require at < bales.size, index < groups.size, not is_placed(at, groups)
   claim not is_valid_lot(bales_at(bales, groups[index]) + [bales[at]], limits)
 

@@ -1,0 +1,122 @@
+// The lemmas for the proof that leaving a pool's strays out of the search loses nothing.
+part of grouping
+
+proof fn near_bales_are_counted(bale: Bale, near: [Size], bales: [Bale], limits: Limits) {
+  require are_positions_in(near, bales)
+  require every at in near { are_near_on_all_tests(bale, bales[at], limits) }
+  claim near.size <= bales.count(peer => are_near_on_all_tests(bale, peer, limits))
+  decreases bales.size
+
+  if bales.size > 0 {
+    last = bales.size - 1
+    rest = if near.find_where(at => at == last) is some(index) { near.without(index) } else { near }
+    near_bales_are_counted(bale, rest, bales[..last], limits)
+  }
+}
+
+proof fn lot_has_no_stray(members: [Size], at: Size, bales: [Bale], limits: Limits) {
+  require are_positions_in(members, bales), is_valid_lot(bales_at(bales, members), limits)
+  require members.has(at)
+  claim not is_stray(bales[at], bales, limits)
+
+  prove every other in bales_at(bales, members) { are_near_on_all_tests(bales[at], other, limits) }
+
+  near_bales_are_counted(bales[at], members, bales, limits)
+}
+
+// Whether `outer` and `inner` are the same groups, as positions in a pool and as indexes of
+// `usable`.
+spec fn are_same_groups(outer: [List<Size>], inner: [List<Size>], usable: [Size]) -> Bool {
+  outer.size == inner.size and every index, members in inner {
+    outer[index].size == members.size and every nth, member in members {
+      member < usable.size and outer[index][nth] == usable[member]
+    }
+  }
+}
+
+proof fn same_groups_are_alike(
+  outer: [List<Size>],
+  inner: [List<Size>],
+  usable: [Size],
+  bales: [Bale],
+  limits: Limits,
+) {
+  require are_positions_in(usable, bales), are_same_groups(outer, inner, usable)
+  claim placed_in(outer) == placed_in(inner)
+  claim if is_grouping(outer, bales, limits) { is_grouping(inner, bales_at(bales, usable), limits) }
+  claim if is_grouping(inner, bales_at(bales, usable), limits) { is_grouping(outer, bales, limits) }
+
+  prove every index, members in inner {
+    bales_at(bales, outer[index]) == bales_at(bales_at(bales, usable), members)
+  }
+}
+
+spec fn as_indexes_of(usable: [Size], groups: [List<Size>]) -> [List<Size>] {
+  require usable.size <= small_pool
+
+  groups.map(members => members.map(at => usable.find(at) else 0))
+}
+
+// Any grouping of a pool is also a grouping of those of its bales that aren't strays.
+proof fn grouping_has_no_stray(
+  groups: [List<Size>],
+  usable: [Size],
+  bales: [Bale],
+  limits: Limits,
+) {
+  require usable.size <= small_pool,
+    are_all_but_strays(usable, bales, limits),
+    is_grouping(groups, bales, limits)
+  claim is_grouping(as_indexes_of(usable, groups), bales_at(bales, usable), limits)
+  claim placed_in(as_indexes_of(usable, groups)) == placed_in(groups)
+
+  prove every members in groups {
+    every at in members { usable.has(at) }
+  } by {
+    lot_has_no_stray(members, at, bales, limits)
+  }
+
+  same_groups_are_alike(groups, as_indexes_of(usable, groups), usable, bales, limits)
+}
+
+proof fn placing_all_but_strays_is_best(
+  groups: [List<Size>],
+  usable: [Size],
+  bales: [Bale],
+  limits: Limits,
+) {
+  require usable.size <= small_pool,
+    are_all_but_strays(usable, bales, limits),
+    placed_in(groups) == usable.size
+  claim places_most(groups, bales, limits)
+
+  prove every other: [List<Size>] {
+    if is_grouping(other, bales, limits) { placed_in(other) <= usable.size }
+  } by {
+    grouping_has_no_stray(other, usable, bales, limits)
+    no_more_than_all(as_indexes_of(usable, other), bales_at(bales, usable), limits)
+  }
+}
+
+// A best grouping of the bales that aren't strays is a best grouping of the whole pool.
+proof fn strays_change_nothing(
+  outer: [List<Size>],
+  inner: [List<Size>],
+  usable: [Size],
+  bales: [Bale],
+  limits: Limits,
+) {
+  require usable.size <= small_pool,
+    are_all_but_strays(usable, bales, limits),
+    are_same_groups(outer, inner, usable)
+  require is_grouping(inner, bales_at(bales, usable), limits),
+    places_most(inner, bales_at(bales, usable), limits)
+  claim is_grouping(outer, bales, limits) and places_most(outer, bales, limits)
+
+  same_groups_are_alike(outer, inner, usable, bales, limits)
+  prove every other: [List<Size>] {
+    if is_grouping(other, bales, limits) { placed_in(other) <= placed_in(inner) }
+  } by {
+    grouping_has_no_stray(other, usable, bales, limits)
+  }
+}
