@@ -35,4 +35,24 @@ def even_clip(rng):
         yield rng.randint(120, 204), micron, round(rng.gauss(35, 1)), round(rng.gauss(68, 1.2), 1)
 
 
+# A clip whose large lot can spare nothing. On one test its bales come in pairs, as far above the
+# average as below, and some are a whole tolerance away. On another, 30 odd bales are just near
+# enough to try to borrow from it.
+def balanced_clip(rng):
+    means, tolerances = (18, 35, 68), (0.5, 4, 3)
+    wide_test, odd_test = rng.sample(range(3), 2)
+    odd_gap, steps = rng.choice([-1.9, 1.9]), rng.choice([2, 5, 100])
+    for pair in range(2500):
+        weight, gap = rng.randint(120, 204), rng.randint(1, steps) / steps
+        for side in (-1, 1):
+            test, offset = (odd_test, odd_gap) if pair < 15 else (wide_test, side * gap)
+            results = list(means)
+            results[test] = round(means[test] + offset * tolerances[test], 3)
+            yield weight, *results
+
+
 expect_quick("the review's clip", even_clip(random.Random(27)), 50, 4972)
+
+for seed in range(6):
+    min_bales = (50, 75, 100)[seed % 3]
+    expect_quick(f"balanced clip {seed}", balanced_clip(random.Random(seed)), min_bales, 4970)
