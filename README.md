@@ -166,10 +166,15 @@ With two tests that was measured at about 96%, and with three at 93%.
 
 100,000 bales in clips of ten take about 3 s with three tests, and a million about 30 s.
 A million bales, at 100 to a brand, take about 6 s and 700 MB. Time grows with the square of a
-brand's size, so 50,000 of one brand take from 10 s to a minute, and longest if they're all alike.
-It also grows with the minimum. For 5,000 of one brand, a minimum of 100 takes up to 10 s, one of 200
-up to 35 s, and one of 500 about two minutes. Saving those million bales, or running them again
-with their lots kept, takes about 7 s and 800 MB.
+brand's size, so 50,000 of one brand take from 10 s to about 90 s, and longest if they're all alike.
+Saving those million bales, or running them again with their lots kept, takes about 7 s and 800 MB.
+
+Time also grows with the minimum. For 5,000 of one brand with three tests, a minimum of up to 100
+takes up to 10 s, whatever the maximum. One of 200 takes up to 35 s, and one of 500 about two minutes.
+
+**One kind of clip is slower:** an even one with many odd bales that are just within twice the tolerance
+of the rest, and almost enough for a lot of their own. A large lot is tried around each of them. With
+80 to 100 such bales among 5,000, and a minimum of 100, that has taken up to 30 s.
 
 ## What's proved, and what isn't
 The proofs start once the file and the options have been read, and end at the printed catalog. They

@@ -4,7 +4,14 @@ import ./lots { all_within, all_within_limits, result_of, weight_of, weighted_su
 import ./wool { Bale, Limits }
 
 // One test's totals, in thousandths.
-data Spread { tolerance: Int, lowest: Int, highest: Int, weighted_sum: i128 }
+data Spread {
+  tolerance: Int,
+  lowest: Int,
+  highest: Int,
+  weighted_sum: i128,
+  is_lowest_shared: Bool = false,  // Whether two or more bales have that result.
+  is_highest_shared: Bool = false,
+}
 
 spec fn Spread.sums_up(self, bales: [Bale], test: Int) -> Bool {
   @weighted_sum == weighted_sum_of(bales, test)
@@ -30,6 +37,8 @@ fn Spread.including(self, bale: Bale, test: Int) -> Spread {
     lowest: min(@lowest, reading),
     highest: max(@highest, reading),
     weighted_sum: @weighted_sum + reading * bale.weight.units,
+    is_lowest_shared: if reading > @lowest { @is_lowest_shared } else { reading == @lowest },
+    is_highest_shared: if reading < @highest { @is_highest_shared } else { reading == @highest },
   }
 }
 
@@ -107,6 +116,20 @@ pub fn Blend.is_within_tolerance_with(self, bale: Bale) -> Bool {
   }
 
   true
+}
+
+// Whether the group would be out of tolerance without this one of its bales. The totals can't tell
+// on a test where it alone has the lowest or the highest result, so only true is sure.
+pub fn Blend.surely_needs(self, bale: Bale) -> Bool {
+  for test, spread in @spreads {
+    reading = bale.reading(test).units
+    if reading == spread.lowest and not spread.is_lowest_shared { continue }
+    if reading == spread.highest and not spread.is_highest_shared { continue }
+    rest = Spread { ..spread, weighted_sum: spread.weighted_sum - reading * bale.weight.units }
+    if not rest.is_within_tolerance(@weight - bale.weight.units) { return true }
+  }
+
+  false
 }
 
 // Two results that are more than twice the tolerance apart can't both be near any average. So if

@@ -28,3 +28,22 @@ test "a group that became a lot was never beyond recovery" (
     }
   }
 }
+
+test "the totals tell if a bale is needed, unless it alone has the lowest or highest result" (
+  samples: List<Sample>,
+  sample_limits: SampleLimits,
+) {
+  limits = sample_limits.limits()
+  bales = bales_from(samples.first_items(12)).filter(drawn => drawn.is_fully_tested(limits))
+  if bales.size < 2 { return }
+  for member in bales {
+    rest = blend_of(bales.filter(other => other.id != member.id), limits)
+    is_needed = not rest.is_within_tolerance()
+    is_in_range = [0, 1].all(test => {
+      rest.spreads[test].lowest <= member.reading(test).units <= rest.spreads[test].highest
+    })
+
+    answer = blend_of(bales, limits).surely_needs(member)
+    if answer or is_in_range { expect answer == is_needed }
+  }
+}

@@ -132,10 +132,18 @@ fn Search.join_lot(edit self, at: Size) -> Bool {
   true
 }
 
-// Whether a bale is free, or its lot would still be one after losing both it and `taken`.
-fn Search.can_spare(self, at: Size, taken: [Size]) -> Bool {
+// What would be left of each lot that has lent bales to a growing group, by the lot's index.
+type Remnants = Map<Size, Draft>
+
+// Takes a bale if it's free, or its lot would still be one after losing both it and `taken`.
+fn Search.borrow_bale(self, at: Size, taken: [Size], edit remnants: Remnants) -> Bool {
   proved require @is_sound() and @could_lose(taken) and at < @bales.size
-  claim if result { @could_lose(taken + [at]) }
+  proved require @are_remnants(remnants, taken)
+  claim if result {
+    @could_lose(taken + [at]) and @are_remnants(remnants, taken + [at])
+  }
+
+  claim result or identical(remnants, old remnants)
 
   // Only the bale's own lot is affected.
   prove every other, draft in @drafts {
@@ -151,10 +159,17 @@ fn Search.can_spare(self, at: Size, taken: [Size]) -> Bool {
   }
 
   index = @lot_of[at] else return true
-  if @drafts[index].members.size == @limits.min_bales { return false }
-  rest = @drafts[index].members.filter(member => member != at and not taken.has(member))
-  prove rest == left_after(@drafts[index].members, taken + [at])
-  rest.size >= @limits.min_bales and @draft(rest).blend.is_within_tolerance()
+  lender = remnants.get(index) else @drafts[index]
+  if lender.members.size == @limits.min_bales { return false }
+
+  // A lot that's at the edge of a tolerance may refuse thousands of bales, so that has to be quick.
+  if lender.blend.surely_needs(@bales[at]) { return false }
+  rest = @draft(lender.members.filter(member => member != at))
+  proof left_after_one_more(@drafts[index].members, taken, at)
+  proof loses_one_at_most(lender.members, at)
+  if not rest.blend.is_within_tolerance() { return false }
+  remnants[index] = rest
+  true
 }
 
 // The most of these bales that could be taken without leaving any lot too small.
@@ -184,12 +199,14 @@ fn Search.borrowed_lot_from(self, seed: Size) -> List<Size>? {
   var candidates = @neighbors(seed, blend)
   if 1 + @most_available(candidates) < @limits.min_bales { return none }
 
+  var remnants = Remnants()
   while members.size < @limits.min_bales or not blend.is_within_tolerance() {
     invariant is_blend_of(blend, members, @bales, @limits) and are_positions_in(candidates, @bales)
     invariant every at in candidates { not members.has(at) }
 
     // Every lot can spare all that has been taken from it so far.
     invariant members.size <= @limits.max_bales and @could_lose(members)
+    invariant @are_remnants(remnants, members)
 
     if members.size == @limits.max_bales { return none }
     if members.size + candidates.size < @limits.min_bales { return none }
@@ -198,7 +215,7 @@ fn Search.borrowed_lot_from(self, seed: Size) -> List<Size>? {
     candidates.sort_by(at => blend.strain_with(@bales[at]))
     proof permutation_distinct(candidates, unsorted, at => at)
     prove are_positions_in(candidates, @bales) and every at in candidates { not members.has(at) }
-    best = try candidates.find_where(at => @can_spare(at, members))
+    best = try candidates.find_where(at => @borrow_bale(at, members, edit remnants))
     chosen = candidates.remove(best)
     if members.size >= large_group { candidates.remove_range(0, best) }  // Those were refused.
     members.push(chosen)

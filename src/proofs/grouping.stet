@@ -68,10 +68,30 @@ spec fn left_after(members: [Size], taken: [Size]) -> [Size] {
   members.filter(member => not taken.has(member))
 }
 
+proof fn left_after_one_more(members: [Size], taken: [Size], at: Size) {
+  claim left_after(members, taken + [at])
+    == left_after(members, taken).filter(member => member != at)
+
+  if members.size > 0 { left_after_one_more(members[..members.size - 1], taken, at) }
+}
+
+proof fn loses_one_at_most(members: [Size], at: Size) {
+  require members.all_distinct(member => member)
+  claim members.filter(member => member != at).size == members.size - Int(members.has(at))
+
+  if members.size > 0 { loses_one_at_most(members[..members.size - 1], at) }
+}
+
 // Whether every lot would still be one without these bales.
 spec fn Search.could_lose(self, taken: [Size]) -> Bool {
   every draft in @drafts {
     keep_limits(left_after(draft.members, taken), @bales, @limits)
+  }
+}
+
+spec fn Search.are_remnants(self, remnants: Remnants, taken: [Size]) -> Bool {
+  every index, draft in @drafts {
+    (remnants.get(index) else draft).members == left_after(draft.members, taken)
   }
 }
 
