@@ -8,7 +8,7 @@ import ./lots {
   all_within_limits, has_every_result, is_valid_lot, result_of, share_pool, weight_of,
   weighted_sum_of,
 }
-import ./strays { all_but_strays, are_all_but_strays, are_near_on_all_tests, is_stray }
+import ./strays { all_but_strays, omits_only_strays, are_near_on_all_tests, is_stray }
 import ./wool { Bale, Limits, Pool }
 
 // The search of one pool. A bale is known by its position in `bales`.
@@ -323,9 +323,17 @@ fn lots_in_pool(take bales: List<Bale>, limits: Limits) -> List<List<Size>> {
     return grown
   }
 
-  found = best_lots(usable.map(at => bales[at]), limits)
-  best = found.map(members => members.map(member => usable[member]))
-  proof strays_change_nothing(best, found, usable, bales, limits)
+  // Strays are left out only if they have to be, since that can change which best grouping is
+  // found.
+  tried: List<Size> = if bales.size > small_pool {
+    usable
+  } else {
+    List.filled_by(bales.size, at => at)
+  }
+
+  found = best_lots(tried.map(at => bales[at]), limits)
+  best = found.map(members => members.map(member => tried[member]))
+  proof strays_change_nothing(best, found, tried, bales, limits)
   if count_placed(best) <= count_placed(grown) { return grown }
   proof best_has_no_room(best, bales, limits)
   best

@@ -254,6 +254,17 @@ test "the grown lots are kept if no others place more, or if over ten bales aren
   expect improved > 0
 }
 
+test "ten bales are regrouped as a whole, even if one is a stray" {
+  var rng = random.new(1)
+  for _ in 0..100 {
+    limits = drawn_limits(edit rng)
+    var clip = drawn_clip(edit rng, 10)
+    clip[9].results[0] = 30
+    found = lots_in_pool(clip, limits)
+    expect found == grown_lots(clip, limits) or found == best_lots(clip, limits)
+  }
+}
+
 // `Catalog.of` panics at a lot that breaks the limits.
 test "every plan is valid, and keeps clean bales out of declared lots" (
   samples: List<Sample>,

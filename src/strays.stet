@@ -40,18 +40,22 @@ fn has_enough_near(bale: Bale, peers: [Bale], limits: Limits) -> Bool {
   false
 }
 
-// Whether these are the positions of all the bales that aren't strays.
-pub spec fn are_all_but_strays(positions: [Size], bales: [Bale], limits: Limits) -> Bool {
+// Whether these include the positions of all the bales that aren't strays.
+pub spec fn omits_only_strays(positions: [Size], bales: [Bale], limits: Limits) -> Bool {
   (every at in positions { at < bales.size })
     and positions.all_distinct(at => at)
-    and every at, bale in bales { positions.has(at) == not is_stray(bale, bales, limits) }
+    and every at, bale in bales { positions.has(at) or is_stray(bale, bales, limits) }
 }
 
 // Returns none as soon as there are more than `most`, so that a large pool costs little.
 pub fn all_but_strays(bales: [Bale], limits: Limits, most: Size) -> List<Size>? {
   claim (result is none) == (bales.count(bale => not is_stray(bale, bales, limits)) > most)
   claim if result is some(found) {
-    found.size <= most and are_all_but_strays(found, bales, limits)
+    found.size <= most and omits_only_strays(found, bales, limits)
+  }
+
+  claim if result is some(found) {
+    every at in found { not is_stray(bales[at], bales, limits) }
   }
 
   var found = List<Size>()

@@ -65,7 +65,7 @@ proof fn grouping_has_no_stray(
   limits: Limits,
 ) {
   require usable.size <= small_pool,
-    are_all_but_strays(usable, bales, limits),
+    omits_only_strays(usable, bales, limits),
     is_grouping(groups, bales, limits)
   claim is_grouping(as_indexes_of(usable, groups), bales_at(bales, usable), limits)
   claim placed_in(as_indexes_of(usable, groups)) == placed_in(groups)
@@ -86,7 +86,7 @@ proof fn placing_all_but_strays_is_best(
   limits: Limits,
 ) {
   require usable.size <= small_pool,
-    are_all_but_strays(usable, bales, limits),
+    omits_only_strays(usable, bales, limits),
     placed_in(groups) == usable.size
   claim places_most(groups, bales, limits)
 
@@ -107,7 +107,7 @@ proof fn strays_change_nothing(
   limits: Limits,
 ) {
   require usable.size <= small_pool,
-    are_all_but_strays(usable, bales, limits),
+    omits_only_strays(usable, bales, limits),
     are_same_groups(outer, inner, usable)
   require is_grouping(inner, bales_at(bales, usable), limits),
     places_most(inner, bales_at(bales, usable), limits)
