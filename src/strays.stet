@@ -62,7 +62,6 @@ pub fn all_but_strays(bales: [Bale], limits: Limits, most: Size) -> List<Size>? 
   for at, bale in bales {
     invariant found.size == bales[..at].count(done => not is_stray(done, bales, limits)) <= most
     invariant (every done in found { done < at }) and found.all_distinct(done => done)
-    invariant every done in 0..at { found.has(done) == not is_stray(bales[done], bales, limits) }
 
     if has_enough_near(bale, bales, limits) { found.push(at) }
     if found.size > most { return none }

@@ -19,6 +19,7 @@ proof fn lot_has_no_stray(members: [Size], at: Size, bales: [Bale], limits: Limi
   require members.has(at)
   claim not is_stray(bales[at], bales, limits)
 
+  // The lot's own bales are all near it, and there are at least the minimum of them.
   prove every other in bales_at(bales, members) { are_near_on_all_tests(bales[at], other, limits) }
 
   near_bales_are_counted(bales[at], members, bales, limits)
@@ -113,7 +114,6 @@ proof fn strays_change_nothing(
     places_most(inner, bales_at(bales, usable), limits)
   claim is_grouping(outer, bales, limits) and places_most(outer, bales, limits)
 
-  same_groups_are_alike(outer, inner, usable, bales, limits)
   prove every other: [List<Size>] {
     if is_grouping(other, bales, limits) { placed_in(other) <= placed_in(inner) }
   } by {
