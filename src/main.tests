@@ -1157,3 +1157,259 @@ test "--ignore lot numbers the sale afresh" with scenarios {
       == CommandResult { stdout }
   })
 }
+
+test "a spreadsheet's untidy export becomes a tidy catalog" with scenarios {
+  input = "\u{feff},,,,,\r\n"
+    + "Brand, BALE ,Declarations,Weight,Color,MICRON\r\n"
+    + "KIA ORA,1,,190.50,-1.001,18.0\r\n\r\n"
+    + " KIA\u{a0} ORA ,2, ,190.5,-1.002,19\r\n"
+    + "ARDEN,1, \"twine, blue\" ,180,0.25,17\r\n"
+    + "ARDEN,2,wire;;wire,180,-0.25,17.001"
+  stdout = """
+    4 bales: 4 in 2 lots, 0 left over
+    Bales per lot: 2 to 4. Tolerances: micron 0.5, color 0.5.
+
+    Lot 1: ARDEN, 2 bales
+      DECLARED: twine, blue
+      DECLARED: wire
+      bale       weight  micron  color  declarations
+      1             180  17       0.25  twine, blue
+      2             180  17.001  -0.25  wire
+      whole lot     360  17.001   0
+
+    Lot 2: KIA ORA, 2 bales
+      bale       weight  micron   color
+      1           190.5    18    -1.001
+      2           190.5    19    -1.002
+      whole lot   381      18.5  -1.001
+
+    """
+  with_tool(() => {
+    expect run_command("- --min-bales 2 --max-bales 4 -t micron=0.5 -t color=0.5", input: input)
+      == CommandResult { stdout }
+  })
+}
+
+test "a sale with no lots gives each bale its own reason" with scenarios {
+  input = """
+    bale,brand,weight,micron,grade,declarations
+    1,ARDEN,190,18,1,
+    2,ARDEN,185,18.2,2,
+    3,ARDEN,180,21,1,
+    1,GLENROY,190,18,1,
+    2,GLENROY,191,19,1,
+
+    """
+  stdout = """
+    5 bales: 0 in 0 lots, 5 left over
+    Bales per lot: 2 to 4. Tolerances: micron 0.5, grade 0.
+
+    Leftover: ARDEN bale 1, weight 190
+      Its results, taken together, are too far from its brand's other undeclared and fully tested bales. A lot needs 2 bales, and none is near enough to join it.
+
+    Leftover: ARDEN bale 2, weight 185
+      Its grade of 2 is too far from its brand's other undeclared and fully tested bales. A lot needs 2 bales, and none is near enough to join it.
+
+    Leftover: ARDEN bale 3, weight 180
+      Its micron of 21 is too far from its brand's other undeclared and fully tested bales. A lot needs 2 bales, and none is near enough to join it.
+
+    Leftover: GLENROY bale 1, weight 190
+      A lot needs 2 bales, and no such group of its brand's undeclared bales was found with every bale within tolerance of the average.
+
+    Leftover: GLENROY bale 2, weight 191
+      A lot needs 2 bales, and no such group of its brand's undeclared bales was found with every bale within tolerance of the average.
+
+    """
+  with_tool(() => {
+    expect run_command("- --min-bales 2 --max-bales 4 -t micron=0.5 -t grade=0", input: input)
+      == CommandResult { stdout }
+  })
+}
+
+const sale_with_gap = """
+  lot,bale,brand,weight,micron,declarations
+  4,1,GLENROY,190,18.6,
+  4,2,GLENROY,190,18.6,
+  7,3,GLENROY,190,18.2,
+  7,4,GLENROY,190,18.2,
+  ,5,GLENROY,184,18.4,
+  ,1,ARDEN,201,17.4,
+  ,2,ARDEN,199,17.6,
+  ,1,WILLOW,180,20,
+  ,2,WILLOW,184,20.2,
+
+  """
+
+test "new lots may fill a gap between the kept ones" with scenarios {
+  stdout = """
+    9 bales: 8 in 4 lots, 1 left over
+    Bales per lot: 2 to 2. Tolerances: micron 0.5.
+    Lots: 2 kept, 0 withdrawn, 2 new.
+
+    Lot 4: GLENROY, 2 bales
+      bale       weight  micron
+      1             190    18.6
+      2             190    18.6
+      whole lot     380    18.6
+
+    Lot 5: ARDEN, 2 bales
+      bale       weight  micron
+      1             201    17.4
+      2             199    17.6
+      whole lot     400    17.5
+
+    Lot 6: WILLOW, 2 bales
+      bale       weight  micron
+      1             180  20
+      2             184  20.2
+      whole lot     364  20.101
+
+    Lot 7: GLENROY, 2 bales
+      bale       weight  micron
+      3             190    18.2
+      4             190    18.2
+      whole lot     380    18.2
+
+    Leftover: GLENROY bale 5, weight 184
+      It suits lot 4, but that's full, and no new lot was found for it.
+
+    """
+  with_tool(() => {
+    expect run_command(
+      "- --min-bales 2 --max-bales 2 -t micron=0.5 --keep --first-lot 5",
+      input: sale_with_gap,
+    ) == CommandResult { stdout }
+  })
+}
+
+test "new lots that don't fit in a gap are refused" with scenarios {
+  with_tool(() => {
+    expect run_command(
+      "- --min-bales 2 --max-bales 2 -t micron=0.5 --keep --first-lot 6",
+      input: sale_with_gap,
+    )
+      == refused(
+        1,
+        "the first lot is 6, so a new lot would be number 7, which is already published",
+      )
+  })
+}
+
+test "--save without --keep refuses a published sale, and writes no file" with scenarios {
+  with_tool(() => {
+    expect run_command(
+      "- --min-bales 2 --max-bales 2 -t micron=0.5 --save sale.csv",
+      input: sale_with_gap,
+    )
+      == refused(
+        1,
+        `line 2: the bale is already in lot "4". Add --keep, or clear the lot column to start again`,
+      )
+    expect read_file("sale.csv") is none
+  })
+}
+
+// Bale 9 is a stray. A search that left it out would choose another grouping that places seven.
+test "of a small clip's best groupings, the same one is always chosen" with scenarios {
+  input = """
+    bale,brand,weight,micron,strength,declarations
+    1,GLENROY,179,19.3,31,
+    2,GLENROY,191,18.5,30,
+    3,GLENROY,163,18.8,33,
+    4,GLENROY,162,18.6,33,
+    5,GLENROY,189,18.4,28,
+    6,GLENROY,166,18.7,36,
+    7,GLENROY,161,18,38,
+    8,GLENROY,155,18.8,37,
+    9,GLENROY,180,22.5,35,
+
+    """
+  stdout = """
+    9 bales: 7 in 2 lots, 2 left over
+    Bales per lot: 3 to 6. Tolerances: micron 0.5, strength 4.
+
+    Lot 1: GLENROY, 3 bales
+      bale       weight  micron  strength
+      6             166  18.7       36
+      7             161  18         38
+      8             155  18.8       37
+      whole lot     482  18.498     36.99
+
+    Lot 2: GLENROY, 4 bales
+      bale       weight  micron  strength
+      2             191  18.5      30
+      3             163  18.8      33
+      4             162  18.6      33
+      5             189  18.4      28
+      whole lot     705  18.566    30.847
+
+    Leftover: GLENROY bale 1, weight 179
+      If it joined lot 2, the nearest, it would be more than 0.5 from the average micron. No new lot was found for it.
+
+    Leftover: GLENROY bale 9, weight 180
+      Its micron of 22.5 is too far from its brand's other undeclared and fully tested bales. A lot needs 3 bales, and none is near enough to join it.
+
+    """
+  with_tool(() => {
+    expect run_command("- --min-bales 3 --max-bales 6 -t micron=0.5 -t strength=4", input: input)
+      == CommandResult { stdout }
+  })
+}
+
+test "a clip of over ten bales gets the lots that are grown and borrowed" with scenarios {
+  input = """
+    bale,brand,weight,micron,strength,declarations
+    1,GLENROY,152,18.4,39,
+    2,GLENROY,193,18.6,36,
+    3,GLENROY,171,18.3,37,
+    4,GLENROY,163,18.3,30,
+    5,GLENROY,181,18.3,38,
+    6,GLENROY,157,18.7,34,
+    7,GLENROY,177,19.1,40,
+    8,GLENROY,166,19.2,40,
+    9,GLENROY,173,18.5,32,
+    10,GLENROY,178,18.5,40,
+    11,GLENROY,191,19.1,33,
+    12,GLENROY,156,18.6,26,
+    13,GLENROY,193,18.3,33,
+    14,GLENROY,192,18.3,35,
+
+    """
+  stdout = """
+    14 bales: 13 in 3 lots, 1 left over
+    Bales per lot: 4 to 6. Tolerances: micron 0.5, strength 4.
+
+    Lot 1: GLENROY, 4 bales
+      bale       weight  micron  strength
+      4             163  18.3      30
+      9             173  18.5      32
+      13            193  18.3      33
+      14            192  18.3      35
+      whole lot     721  18.348    32.614
+
+    Lot 2: GLENROY, 4 bales
+      bale       weight  micron  strength
+      1             152  18.4      39
+      3             171  18.3      37
+      5             181  18.3      38
+      10            178  18.5      40
+      whole lot     682  18.374    38.494
+
+    Lot 3: GLENROY, 5 bales
+      bale       weight  micron  strength
+      2             193  18.6      36
+      6             157  18.7      34
+      7             177  19.1      40
+      8             166  19.2      40
+      11            191  19.1      33
+      whole lot     884  18.939    36.549
+
+    Leftover: GLENROY bale 12, weight 156
+      If it joined lot 1, the nearest, it would be more than 4 from the average strength. No new lot was found for it.
+
+    """
+  with_tool(() => {
+    expect run_command("- --min-bales 4 --max-bales 6 -t micron=0.5 -t strength=4", input: input)
+      == CommandResult { stdout }
+  })
+}
