@@ -1,6 +1,7 @@
 // Running totals for a group of bales, so that the search can try one more without rereading the
 // rest. They're proved to judge tolerance just as `Lot.of` does from the bales themselves.
 import ./lots { all_within, all_within_limits, result_of, weight_of, weighted_sum_of }
+import ./proofs/groups { are_positions_in, bales_at }
 import ./wool { Bale, Limits }
 
 // One test's totals, in thousandths.
@@ -179,4 +180,20 @@ pub fn Blend.strain_with(self, bale: Bale) -> F64 {
   }
 
   strain
+}
+
+pub spec fn is_blend_of(blend: Blend, members: [Size], bales: [Bale], limits: Limits) -> Bool {
+  are_positions_in(members, bales)
+    and blend.bales == bales_at(bales, members)
+    and blend.limits == limits
+}
+
+pub fn Blend.of(members: [Size], bales: [Bale], limits: Limits) -> Blend {
+  proved require are_positions_in(members, bales)
+  claim is_blend_of(result, members, bales, limits)
+
+  var blend = Blend.new(bales[members[0]], limits)
+  for member in members[1..] { blend.add(bales[member]) }
+
+  blend
 }

@@ -23,7 +23,7 @@ fn placed_as_lot(members: [Size], bales: [Bale], limits: Limits) -> Size {
   claim result == if keep_limits(members, bales, limits) { members.size } else { 0 }
 
   if not (limits.min_bales <= members.size <= limits.max_bales) { return 0 }
-  if blend_of(members, bales, limits).is_within_tolerance() { members.size } else { 0 }
+  if Blend.of(members, bales, limits).is_within_tolerance() { members.size } else { 0 }
 }
 
 // The best grouping of a subset. It places `placed` bales, by setting `first` apart as a lot or as

@@ -1,14 +1,6 @@
 // The terms and lemmas for the proof that no grouping of a small pool places more bales.
 part of grouping
 
-spec fn placed_in(groups: [List<Size>]) -> Int { groups.sum(members => members.size) }
-
-spec fn places_most(groups: [List<Size>], bales: [Bale], limits: Limits) -> Bool {
-  every other: [List<Size>] {
-    if is_grouping(other, bales, limits) { placed_in(other) <= placed_in(groups) }
-  }
-}
-
 proof fn no_more_than_all(groups: [List<Size>], bales: [Bale], limits: Limits) {
   require is_grouping(groups, bales, limits)
   claim placed_in(groups) <= bales.size
