@@ -1,72 +1,17 @@
-// The search for lots. It aims for few leftovers, but only in a small pool does it try every
-// possible grouping.
-part small_pools, proofs/grouping, proofs/small_pools, proofs/strays
+// Groups a whole sale. It has each pool searched, and gathers their lots into one plan.
+part proofs/grouping
 
-import ./blend { Blend }
 import ./catalog { Catalog, Plan, bales_in, positions_in }
-import ./growing { grown_lots }
-import ./lots {
-  all_within_limits, has_every_result, is_valid_lot, result_of, share_pool, weight_of,
-  weighted_sum_of,
-}
+import ./lots { has_every_result, is_valid_lot, share_pool }
+import ./pools { pools_of }
 import ./proofs/groups {
-  are_positions_in, bales_at, fits_none, is_grouping, is_one_pool, is_placed, keep_limits,
-  order_is_ignored, placed_in, places_most, same_bales,
+  are_positions_in, bales_at, fits_none, is_grouping, is_placed, order_is_ignored, same_bales,
 }
-import ./strays { all_but_strays, omits_only_strays, are_near_on_all_tests, is_stray }
-import ./wool { Bale, Limits, Pool }
-
-fn count_placed(groups: [List<Size>]) -> Int {
-  claim result == placed_in(groups)
-
-  groups.sum(members => members.size)
-}
-
-// The grown lots are kept, unless the pool is small, strays aside, and another grouping places
-// more.
-fn lots_in_pool(take bales: List<Bale>, limits: Limits) -> List<List<Size>> {
-  proved require is_one_pool(bales, limits)
-  claim is_grouping(result, old bales, limits)
-  claim every at, bale in old bales {
-    is_placed(at, result) or fits_none(bale, result, old bales, limits)
-  }
-
-  claim if (old bales).count(bale => not is_stray(bale, old bales, limits)) <= 10 {
-    places_most(result, old bales, limits)
-  }
-
-  usable = all_but_strays(bales, limits, small_pool) else return grown_lots(bales, limits)
-  grown = grown_lots(bales, limits)
-  if count_placed(grown) == usable.size {
-    proof placing_all_but_strays_is_best(grown, usable, bales, limits)
-    return grown
-  }
-
-  // Strays are left out only if they have to be, since that can change which best grouping is
-  // found.
-  tried: List<Size> = if bales.size > small_pool {
-    usable
-  } else {
-    List.filled_by(bales.size, at => at)
-  }
-
-  found = best_lots(tried.map(at => bales[at]), limits)
-  best = found.map(members => members.map(member => tried[member]))
-  proof strays_change_nothing(best, found, tried, bales, limits)
-  if count_placed(best) <= count_placed(grown) { return grown }
-  proof best_has_no_room(best, bales, limits)
-  best
-}
-
-// Working from the lowest results upward strands fewer bales between lots. Ties go by weight and
-// id, so that the order of the file makes no difference.
-fn search_order(bale: Bale, limits: Limits) -> (Text, Bool, List<Int>, Int, Text) {
-  readings = List.filled_by(limits.tests.size, test => bale.reading(test).units)
-  (bale.brand, bale.pool().is_declared, readings, bale.weight.units, bale.id)
-}
+import ./search { grown_or_best_lots }
+import ./wool { Bale, Limits }
 
 // Searches the pool that's at these positions, and returns its lots as positions in `bales`.
-fn lots_among(pool: [Size], bales: [Bale], limits: Limits) -> List<List<Size>> {
+fn search_pool(pool: [Size], bales: [Bale], limits: Limits) -> List<List<Size>> {
   proved require are_positions_in(pool, bales)
   proved require every at in pool {
     share_pool(bales[at], bales[pool[0]]) and has_every_result(bales[at], limits)
@@ -81,7 +26,7 @@ fn lots_among(pool: [Size], bales: [Bale], limits: Limits) -> List<List<Size>> {
     is_placed(at, result) or fits_none(bales[at], result, bales, limits)
   }
 
-  found = lots_in_pool(pool.map(at => bales[at]), limits)
+  found = grown_or_best_lots(pool.map(at => bales[at]), limits)
   renumbered = found.map(members => members.map(member => pool[member]))
   prove every index, members in found {
     bales_at(bales, renumbered[index]) == bales_at(bales_at(bales, pool), members)
@@ -94,39 +39,8 @@ fn lots_among(pool: [Size], bales: [Bale], limits: Limits) -> List<List<Size>> {
   renumbered
 }
 
-// The positions of each pool's fully tested bales, in the order in which they're searched.
-fn pools_of(bales: [Bale], limits: Limits) -> Map<Pool, List<Size>> {
-  claim every key, pool in result {
-    are_positions_in(pool, bales) and every at in pool {
-      bales[at].pool() == key and has_every_result(bales[at], limits)
-    }
-  }
-
-  claim every at, bale in bales {
-    if has_every_result(bale, limits) { result.get(bale.pool()) is some(pool) and pool.has(at) }
-  }
-
-  var tested = List<Size>()
-  for at, bale in bales {
-    invariant (every other in tested { other < at }) and tested.all_distinct(other => other)
-    invariant every other in 0..at { tested.has(other) == has_every_result(bales[other], limits) }
-
-    if bale.is_fully_tested(limits) { tested.push(at) }
-  }
-
-  tested.sort_by(at => search_order(bales[at], limits))
-  prove are_positions_in(tested, bales)
-  prove every at, bale in bales { tested.has(at) == has_every_result(bale, limits) }
-  pools = tested.group_by(at => bales[at].pool())
-  prove every key, pool in pools { pool == tested.filter(at => bales[at].pool() == key) }
-  prove every key, pool in pools { are_positions_in(pool, bales) } by {
-    pool_has_no_repeats(tested, bales, key)
-  }
-
-  pools
-}
-
-fn find_lots(bales: [Bale], limits: Limits) -> List<List<Size>> {
+// Returns the lots of the whole sale, pool by pool, as positions in `bales`.
+fn search_every_pool(bales: [Bale], limits: Limits) -> List<List<Size>> {
   claim is_grouping(result, bales, limits)
   claim every at, bale in bales {
     is_placed(at, result) or fits_none(bale, result, bales, limits)
@@ -144,13 +58,14 @@ fn find_lots(bales: [Bale], limits: Limits) -> List<List<Size>> {
       is_placed(at, found) or fits_none(bale, found, bales, limits)
     }
 
-    found.append(lots_among(pool, bales, limits))
+    found.append(search_pool(pool, bales, limits))
   }
 
   found
 }
 
-fn plan_lots(bales: [Bale], limits: Limits) -> Plan {
+// The search lists each lot's bales. This turns that around, to give each bale's lot.
+fn make_plan(bales: [Bale], limits: Limits) -> Plan {
   claim result.is_valid(bales, limits)
   claim every bale in bales_in(none, result.lot_of, bales) {
     every index in 0..result.lot_count {
@@ -158,7 +73,7 @@ fn plan_lots(bales: [Bale], limits: Limits) -> Plan {
     }
   }
 
-  found = find_lots(bales, limits)
+  found = search_every_pool(bales, limits)
   var lot_of = List<Size?>.filled(bales.size, none)
   for index, members in found {
     // No bale is in two lots, so no entry is ever overwritten.
@@ -184,5 +99,5 @@ pub fn build_catalog(bales: [Bale], limits: Limits) -> Catalog {
   claim every index in 0..result.lots.size { result.numbering.number_of(index) == index + 1 }
   claim every bale: Bale { result.times_listed(bale) == bales.count_of(bale) }
 
-  Catalog.of(bales, plan_lots(bales, limits), limits)
+  Catalog.of(bales, make_plan(bales, limits), limits)
 }

@@ -1,7 +1,9 @@
 import random
+import ./growing { grown_lots }
 import ./lots { Lot }
 import ./report
 import ./samples { Sample, SampleLimits, Slack, bale, bales_from, micron_limits }
+import ./search { count_placed, drawn_clip, drawn_limits, most_placeable }
 import ./wool { Amount, LabTest, Reading, Tolerance, Weight }
 
 // Shows each lot's microns, and then the leftovers', as in "18 18.5 | 21 21 / 30".
@@ -114,29 +116,6 @@ test "the search doesn't overflow on the largest numbers" {
   expect build_catalog(bales, micron_limits(Int.max_value(), Int.max_value())).lots.is_empty()
 }
 
-// The most bales that any grouping could place, found by trying every subset.
-fn most_placeable(bales: [Bale], limits: Limits) -> Int {
-  subsets = 1 << bales.size
-  var can_fill = List.filled(subsets, false), most = 0
-  can_fill[0] = true
-  for subset in 1..subsets {
-    var members = List<Bale>()
-    for at, member in bales {
-      if (subset & (1 << at)) != 0 { members.push(member) }
-    }
-
-    if Lot.of(members, limits) is not none {
-      for others in 0..subsets {
-        if can_fill[others] and (others & subset) == 0 { can_fill[others | subset] = true }
-      }
-    }
-
-    if can_fill[subset] { most = max(most, members.size) }
-  }
-
-  most
-}
-
 test "growing lots places nearly as many bales as the best possible grouping" {
   var rng = random.new(1), placed = 0, possible = 0
   for _ in 0..200 {
@@ -156,31 +135,6 @@ test "growing lots places nearly as many bales as the best possible grouping" {
   expect possible * 98 <= placed * 100 and placed <= possible
 }
 
-// A pool of fully tested bales. Their results are so spread that few of their groups are lots.
-fn drawn_clip(
-  edit rng: random.Rng,
-  count: Size,
-  brand: Str = "A",
-  declared: Str = "",
-) -> List<Bale> {
-  List.filled_by(count, at => Bale {
-    ..bale(0, Amount.units(10_000 * (12 + rng.below(9))), brand, declared, id: "{declared}{at}"),
-    results: List.filled_by(3, _ => some(Amount.units(18_000 + 100 * rng.below(14)))),
-  })
-}
-
-fn drawn_limits(edit rng: random.Rng) -> Limits {
-  min_bales = 1 + rng.below(5)
-  Limits {
-    min_bales,
-    max_bales: min_bales + rng.below(7),
-    tests: List.filled_by(1 + rng.below(3), test => LabTest {
-      name: "test {test}",
-      tolerance: 0.5,
-    }),
-  }
-}
-
 test "of ten or fewer tested bales of one kind, as many are placed as any grouping could" (
   seed: u32,
 ) {
@@ -198,71 +152,7 @@ test "of ten or fewer tested bales of one kind, as many are placed as any groupi
     expect clip.count(member => not catalog.leftovers.has(member)) == most_placeable(clip, limits)
   }
 
-  expect plan_lots(sale.reversed(), limits).lot_of == plan_lots(sale, limits).lot_of.reversed()
-}
-
-// The bales that have at least the minimum within twice the tolerance, on every test.
-fn without_strays(clip: [Bale], limits: Limits) -> List<Bale> {
-  clip.filter(member => {
-    var near = copy clip
-    for test, lab_test in limits.tests {
-      near.retain(other => {
-        (other.reading(test).units - member.reading(test).units).abs()
-          <= 2 * lab_test.tolerance.units
-      })
-    }
-
-    near.size >= limits.min_bales
-  })
-}
-
-test "strays don't count toward the ten, and lots are regrouped only to place more" (seed: u32) {
-  var rng = random.new(seed)
-  limits = drawn_limits(edit rng)
-  var clip = drawn_clip(edit rng, 11 + rng.below(6))
-
-  // These may end up alone, near each other, or just within reach of the rest.
-  for edit moved in clip[8..] {
-    moved.results[rng.below(limits.tests.size)] = Amount.units(14_000 + 500 * rng.below(20))
-  }
-
-  rng.shuffle(edit clip)
-  others = without_strays(clip, limits)
-  found = lots_in_pool(clip, limits)
-  grown = grown_lots(clip, limits)
-  if others.size <= 10 { expect count_placed(found) == most_placeable(others, limits) }
-  if others.size > 10 or count_placed(found) == count_placed(grown) { expect found == grown }
-}
-
-test "the grown lots are kept if no others place more, or if over ten bales aren't strays" {
-  var rng = random.new(1), improved = 0
-  for _ in 0..100 {
-    limits = drawn_limits(edit rng)
-    large = drawn_clip(edit rng, 11)
-    if without_strays(large, limits).size > 10 {
-      expect lots_in_pool(large, limits) == grown_lots(large, limits)
-    }
-
-    small = large[..10]
-    found = lots_in_pool(small, limits)
-    if found != grown_lots(small, limits) {
-      expect count_placed(found) > count_placed(grown_lots(small, limits))
-      improved += 1
-    }
-  }
-
-  expect improved > 0
-}
-
-test "ten bales are regrouped as a whole, even if one is a stray" {
-  var rng = random.new(1)
-  for _ in 0..100 {
-    limits = drawn_limits(edit rng)
-    var clip = drawn_clip(edit rng, 10)
-    clip[9].results[0] = 30
-    found = lots_in_pool(clip, limits)
-    expect found == grown_lots(clip, limits) or found == best_lots(clip, limits)
-  }
+  expect make_plan(sale.reversed(), limits).lot_of == make_plan(sale, limits).lot_of.reversed()
 }
 
 // `Catalog.of` panics at a lot that breaks the limits.
@@ -281,5 +171,5 @@ test "the order of the bales doesn't change the lots" (
 ) {
   bales = bales_from(samples)
   limits = sample_limits.limits()
-  expect plan_lots(bales.reversed(), limits).lot_of == plan_lots(bales, limits).lot_of.reversed()
+  expect make_plan(bales.reversed(), limits).lot_of == make_plan(bales, limits).lot_of.reversed()
 }

@@ -1,7 +1,14 @@
 // The search that tries every grouping. Its time triples with each bale, so it's for small pools.
-part of grouping
+part proofs/small_pools
 
-const small_pool = 10
+import ./blend { Blend }
+import ./proofs/groups {
+  are_positions_in, bales_at, fits_none, is_grouping, is_one_pool, is_placed, keep_limits,
+  order_is_ignored, placed_in, places_most, same_bales,
+}
+import ./wool { Bale, Limits }
+
+pub const small_pool = 10
 
 // Some of a small pool's bales, with one bit for each position.
 type Subset = u32
@@ -62,7 +69,7 @@ fn best_splits(as_lot: [Size]) -> List<Split> {
 }
 
 // Returns lots that place as many of these bales as any could.
-fn best_lots(bales: [Bale], limits: Limits) -> List<List<Size>> {
+pub fn best_lots(bales: [Bale], limits: Limits) -> List<List<Size>> {
   proved require bales.size <= small_pool and is_one_pool(bales, limits)
   claim is_grouping(result, bales, limits) and places_most(result, bales, limits)
 

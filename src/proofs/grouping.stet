@@ -1,10 +1,5 @@
-// The terms and lemmas for the proof that the search is right.
+// The terms and lemmas for the proof that a plan has just the lots that were found.
 part of grouping
-
-proof fn pool_has_no_repeats(positions: [Size], bales: [Bale], pool: Pool) {
-  require are_positions_in(positions, bales)
-  claim are_positions_in(positions.filter(at => bales[at].pool() == pool), bales)
-}
 
 // Whether `lot_of` gives the index of the group that holds each position.
 spec fn indexes(lot_of: [Size?], groups: [List<Size>]) -> Bool {

@@ -1,60 +1,5 @@
 // The terms and lemmas for the proof that no grouping of a small pool places more bales.
-part of grouping
-
-proof fn no_more_than_all(groups: [List<Size>], bales: [Bale], limits: Limits) {
-  require is_grouping(groups, bales, limits)
-  claim placed_in(groups) <= bales.size
-
-  listed_once(groups, bales, limits)
-  pigeonhole_in_range(groups.flat_map(members => members), at => at, 0, bales.size)
-}
-
-proof fn listed_once(groups: [List<Size>], bales: [Bale], limits: Limits) {
-  require is_grouping(groups, bales, limits)
-  claim are_positions_in(groups.flat_map(members => members), bales)
-  claim groups.flat_map(members => members).size == placed_in(groups)
-  claim every at in groups.flat_map(members => members) { is_placed(at, groups) }
-
-  if groups.size > 0 { listed_once(groups[..groups.size - 1], bales, limits) }
-}
-
-// If a leftover fitted one of the lots, adding it would place more.
-proof fn best_has_no_room(groups: [List<Size>], bales: [Bale], limits: Limits) {
-  require bales.size <= 1 << 48  // That's the most that a list holds.
-  require is_grouping(groups, bales, limits), places_most(groups, bales, limits)
-  claim every at, bale in bales {
-    is_placed(at, groups) or fits_none(bale, groups, bales, limits)
-  }
-
-  prove every at, bale in bales {
-    every index, members in groups {
-      if not is_placed(at, groups) { not is_valid_lot(bales_at(bales, members) + [bale], limits) }
-    }
-  } by {
-    leftover_does_not_fit(at, index, groups, bales, limits)
-  }
-}
-
-proof fn leftover_does_not_fit(
-  at: Size,
-  index: Size,
-  groups: [List<Size>],
-  bales: [Bale],
-  limits: Limits,
-) {
-  require bales.size <= 1 << 48  // That's the most that a list holds.
-  require is_grouping(groups, bales, limits), places_most(groups, bales, limits)
-  require at < bales.size, index < groups.size, not is_placed(at, groups)
-  claim not is_valid_lot(bales_at(bales, groups[index]) + [bales[at]], limits)
-
-  if is_valid_lot(bales_at(bales, groups[index]) + [bales[at]], limits) {
-    larger = groups.with_item_at(index, groups[index] + [at])
-
-    // This would be a better grouping than the best.
-    prove is_grouping(larger, bales, limits) and placed_in(larger) == placed_in(groups) + 1
-    no_more_than_all(larger, bales, limits)
-  }
-}
+part of small_pools
 
 // The positions below `end` that are in the subset.
 spec fn positions_of(subset: Subset, end: Int) -> [Size] {
