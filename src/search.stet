@@ -18,6 +18,22 @@ pub fn count_placed(groups: [List<Size>]) -> Int {
   groups.sum(members => members.size)
 }
 
+// Tries every grouping of a pool that's small, or would be without its strays.
+fn best_lots_of_pool(non_strays: [Size], bales: [Bale], limits: Limits) -> List<List<Size>> {
+  proved require is_one_pool(bales, limits)
+  proved require non_strays.size <= small_pool and omits_only_strays(non_strays, bales, limits)
+  claim is_grouping(result, bales, limits) and places_most(result, bales, limits)
+
+  // Leaving strays out places just as many bales, but may choose another of the best groupings. So
+  // a pool that's small enough is searched whole.
+  if bales.size <= small_pool { return best_lots(bales, limits) }
+
+  found = best_lots(non_strays.map(at => bales[at]), limits)
+  in_pool = found.map(members => members.map(member => non_strays[member]))
+  proof strays_change_nothing(in_pool, found, non_strays, bales, limits)
+  in_pool
+}
+
 // The grown lots are kept, unless the pool is small, strays aside, and another grouping places
 // more.
 pub fn grown_or_best_lots(take bales: List<Bale>, limits: Limits) -> List<List<Size>> {
@@ -31,24 +47,14 @@ pub fn grown_or_best_lots(take bales: List<Bale>, limits: Limits) -> List<List<S
     places_most(result, old bales, limits)
   }
 
-  usable = all_but_strays(bales, limits, small_pool) else return grown_lots(bales, limits)
+  non_strays = all_but_strays(bales, limits, small_pool) else return grown_lots(bales, limits)
   grown = grown_lots(bales, limits)
-  if count_placed(grown) == usable.size {
-    proof placing_all_but_strays_is_best(grown, usable, bales, limits)
+  if count_placed(grown) == non_strays.size {
+    proof placing_all_but_strays_is_best(grown, non_strays, bales, limits)
     return grown
   }
 
-  // Strays are left out only if they have to be, since that can change which best grouping is
-  // found.
-  tried: List<Size> = if bales.size > small_pool {
-    usable
-  } else {
-    List.filled_by(bales.size, at => at)
-  }
-
-  found = best_lots(tried.map(at => bales[at]), limits)
-  best = found.map(members => members.map(member => tried[member]))
-  proof strays_change_nothing(best, found, tried, bales, limits)
+  best = best_lots_of_pool(non_strays, bales, limits)
   if count_placed(best) <= count_placed(grown) { return grown }
   proof best_has_no_room(best, bales, limits)
   best

@@ -82,11 +82,11 @@ proof fn lot_has_no_stray(members: [Size], at: Size, bales: [Bale], limits: Limi
 }
 
 // Whether `outer` and `inner` are the same groups, as positions in a pool and as indexes of
-// `usable`.
-spec fn are_same_groups(outer: [List<Size>], inner: [List<Size>], usable: [Size]) -> Bool {
+// `non_strays`.
+spec fn are_same_groups(outer: [List<Size>], inner: [List<Size>], non_strays: [Size]) -> Bool {
   outer.size == inner.size and every index, members in inner {
     outer[index].size == members.size and every nth, member in members {
-      member < usable.size and outer[index][nth] == usable[member]
+      member < non_strays.size and outer[index][nth] == non_strays[member]
     }
   }
 }
@@ -94,64 +94,69 @@ spec fn are_same_groups(outer: [List<Size>], inner: [List<Size>], usable: [Size]
 proof fn same_groups_are_alike(
   outer: [List<Size>],
   inner: [List<Size>],
-  usable: [Size],
+  non_strays: [Size],
   bales: [Bale],
   limits: Limits,
 ) {
-  require are_positions_in(usable, bales), are_same_groups(outer, inner, usable)
+  require are_positions_in(non_strays, bales), are_same_groups(outer, inner, non_strays)
   claim placed_in(outer) == placed_in(inner)
-  claim if is_grouping(outer, bales, limits) { is_grouping(inner, bales_at(bales, usable), limits) }
-  claim if is_grouping(inner, bales_at(bales, usable), limits) { is_grouping(outer, bales, limits) }
+  claim if is_grouping(outer, bales, limits) {
+    is_grouping(inner, bales_at(bales, non_strays), limits)
+  }
+
+  claim if is_grouping(inner, bales_at(bales, non_strays), limits) {
+    is_grouping(outer, bales, limits)
+  }
 
   prove every index, members in inner {
-    bales_at(bales, outer[index]) == bales_at(bales_at(bales, usable), members)
+    bales_at(bales, outer[index]) == bales_at(bales_at(bales, non_strays), members)
   }
 }
 
-spec fn as_indexes_of(usable: [Size], groups: [List<Size>]) -> [List<Size>] {
-  require usable.size <= small_pool
+spec fn as_indexes_of(non_strays: [Size], groups: [List<Size>]) -> [List<Size>] {
+  require non_strays.size <= small_pool
 
-  groups.map(members => members.map(at => usable.find(at) else 0))
+  groups.map(members => members.map(at => non_strays.find(at) else 0))
 }
 
 // Any grouping of a pool is also a grouping of those of its bales that aren't strays.
 proof fn grouping_has_no_stray(
   groups: [List<Size>],
-  usable: [Size],
+  non_strays: [Size],
   bales: [Bale],
   limits: Limits,
 ) {
-  require usable.size <= small_pool,
-    omits_only_strays(usable, bales, limits),
+  require non_strays.size <= small_pool,
+    omits_only_strays(non_strays, bales, limits),
     is_grouping(groups, bales, limits)
-  claim is_grouping(as_indexes_of(usable, groups), bales_at(bales, usable), limits)
-  claim placed_in(as_indexes_of(usable, groups)) == placed_in(groups)
+  claim is_grouping(as_indexes_of(non_strays, groups), bales_at(bales, non_strays), limits)
+  claim placed_in(as_indexes_of(non_strays, groups)) == placed_in(groups)
 
   prove every members in groups {
-    every at in members { usable.has(at) }
+    every at in members { non_strays.has(at) }
   } by {
     lot_has_no_stray(members, at, bales, limits)
   }
 
-  same_groups_are_alike(groups, as_indexes_of(usable, groups), usable, bales, limits)
+  same_groups_are_alike(groups, as_indexes_of(non_strays, groups), non_strays, bales, limits)
 }
 
 proof fn placing_all_but_strays_is_best(
   groups: [List<Size>],
-  usable: [Size],
+  non_strays: [Size],
   bales: [Bale],
   limits: Limits,
 ) {
-  require usable.size <= small_pool,
-    omits_only_strays(usable, bales, limits),
-    placed_in(groups) == usable.size
+  require non_strays.size <= small_pool,
+    omits_only_strays(non_strays, bales, limits),
+    placed_in(groups) == non_strays.size
   claim places_most(groups, bales, limits)
 
   prove every other: [List<Size>] {
-    if is_grouping(other, bales, limits) { placed_in(other) <= usable.size }
+    if is_grouping(other, bales, limits) { placed_in(other) <= non_strays.size }
   } by {
-    grouping_has_no_stray(other, usable, bales, limits)
-    no_more_than_all(as_indexes_of(usable, other), bales_at(bales, usable), limits)
+    grouping_has_no_stray(other, non_strays, bales, limits)
+    no_more_than_all(as_indexes_of(non_strays, other), bales_at(bales, non_strays), limits)
   }
 }
 
@@ -159,20 +164,20 @@ proof fn placing_all_but_strays_is_best(
 proof fn strays_change_nothing(
   outer: [List<Size>],
   inner: [List<Size>],
-  usable: [Size],
+  non_strays: [Size],
   bales: [Bale],
   limits: Limits,
 ) {
-  require usable.size <= small_pool,
-    omits_only_strays(usable, bales, limits),
-    are_same_groups(outer, inner, usable)
-  require is_grouping(inner, bales_at(bales, usable), limits),
-    places_most(inner, bales_at(bales, usable), limits)
+  require non_strays.size <= small_pool,
+    omits_only_strays(non_strays, bales, limits),
+    are_same_groups(outer, inner, non_strays)
+  require is_grouping(inner, bales_at(bales, non_strays), limits),
+    places_most(inner, bales_at(bales, non_strays), limits)
   claim is_grouping(outer, bales, limits) and places_most(outer, bales, limits)
 
   prove every other: [List<Size>] {
     if is_grouping(other, bales, limits) { placed_in(other) <= placed_in(inner) }
   } by {
-    grouping_has_no_stray(other, usable, bales, limits)
+    grouping_has_no_stray(other, non_strays, bales, limits)
   }
 }
