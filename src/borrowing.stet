@@ -4,41 +4,62 @@ part of growing
 // What would be left of each lot that has lent bales to a growing group, by the lot's index.
 type Remnants = Map<Size, Draft>
 
-// Takes a bale if it's free, or its lot would still be one after losing both it and `taken`.
-fn Search.borrow_bale(self, at: Size, taken: [Size], edit remnants: Remnants) -> Bool {
-  proved require @is_sound() and @could_lose(taken) and at < @bales.size
-  proved require @are_remnants(remnants, taken)
-  claim if result {
-    @could_lose(taken + [at]) and @are_remnants(remnants, taken + [at])
+// What would be left of this lot if it lent the bale at `at`, or none if that wouldn't be a lot.
+fn Draft.without(self, at: Size, bales: [Bale], limits: Limits) -> Draft? {
+  proved require @is_lot(bales, limits) and at < bales.size
+  claim if result is some(rest) {
+    rest.members == @members.filter(member => member != at) and rest.is_lot(bales, limits)
   }
 
-  claim result or identical(remnants, old remnants)
-
-  // Only the bale's own lot is affected.
-  prove every other, draft in @drafts {
-    if @lot_of[at] != other {
-      left_after(draft.members, taken + [at]) == left_after(draft.members, taken)
-    }
-  } by {
-    filter_same(
-      draft.members,
-      member => not (taken + [at]).has(member),
-      member => not taken.has(member),
-    )
-  }
-
-  index = @lot_of[at] else return true
-  lender = remnants.get(index) else @drafts[index]
-  if lender.members.size == @limits.min_bales { return false }
+  if @members.size == limits.min_bales { return none }
 
   // A lot that's at the edge of a tolerance may refuse thousands of bales, so that has to be quick.
-  if lender.blend.surely_needs(@bales[at]) { return false }
-  rest = @draft(lender.members.filter(member => member != at))
-  proof left_after_one_more(@drafts[index].members, taken, at)
-  proof loses_one_at_most(lender.members, at)
-  if not rest.blend.is_within_tolerance() { return false }
-  remnants[index] = rest
-  true
+  if @blend.surely_needs(bales[at]) { return none }
+  members = @members.filter(member => member != at)
+  proof loses_one_at_most(@members, at)
+  blend = Blend.of(members, bales, limits)
+  if blend.is_within_tolerance() { Draft { members, blend } } else { none }
+}
+
+// Borrows the first candidate that's free, or that its lot can spare as well as those in `taken`.
+// It records what's left of that lot in `remnants`, and returns the candidate's index.
+fn Search.borrow_first(self, candidates: [Size], taken: [Size], edit remnants: Remnants) -> Size? {
+  proved require @is_sound() and are_positions_in(candidates, @bales)
+  proved require @could_lose(taken) and @are_remnants(remnants, taken)
+  claim if result is some(nth) {
+    nth < candidates.size
+      and @could_lose(taken + [candidates[nth]])
+      and @are_remnants(remnants, taken + [candidates[nth]])
+  }
+
+  claim result is not none or identical(remnants, old remnants)
+
+  for nth, at in candidates {
+    invariant identical(remnants, old remnants)
+
+    // Only the bale's own lot is affected.
+    prove every other, draft in @drafts {
+      if @lot_of[at] != other {
+        left_after(draft.members, taken + [at]) == left_after(draft.members, taken)
+      }
+    } by {
+      filter_same(
+        draft.members,
+        member => not (taken + [at]).has(member),
+        member => not taken.has(member),
+      )
+    }
+
+    index = @lot_of[at] else return nth
+    lender = remnants.get(index) else @drafts[index]
+    if lender.without(at, @bales, @limits) is some(rest) {
+      proof left_after_one_more(@drafts[index].members, taken, at)
+      remnants[index] = rest
+      return nth
+    }
+  }
+
+  none
 }
 
 // The most of these bales that could be taken without leaving any lot too small.
@@ -84,7 +105,7 @@ fn Search.borrowed_lot_from(self, seed: Size) -> List<Size>? {
     candidates.sort_by(at => blend.strain_with(@bales[at]))
     proof permutation_distinct(candidates, unsorted, at => at)
     prove are_positions_in(candidates, @bales) and every at in candidates { not members.has(at) }
-    best = try candidates.find_where(at => @borrow_bale(at, members, edit remnants))
+    best = try @borrow_first(candidates, members, edit remnants)
     chosen = candidates.remove(best)
     if members.size >= large_group { candidates.remove_range(0, best) }  // Those were refused.
     members.push(chosen)

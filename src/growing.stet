@@ -12,12 +12,12 @@ import ./wool { Bale, Limits }
 // The search of one pool. A bale is known by its position in `bales`.
 type Search { bales: List<Bale>, limits: Limits, drafts: List<Draft> = [], lot_of: List<Size?> }
 
-// A lot that the search may still change. It's always within the limits.
+// A lot that the search may still change. One is only made from bales that keep the limits.
 data Draft { members: List<Size>, blend: Blend }
 
 fn Search.draft(self, members: [Size]) -> Draft {
-  proved require are_positions_in(members, @bales)
-  claim result.members == members and is_blend_of(result.blend, members, @bales, @limits)
+  proved require keep_limits(members, @bales, @limits)
+  claim result.members == members and result.is_lot(@bales, @limits)
 
   Draft { members, blend: Blend.of(members, @bales, @limits) }
 }

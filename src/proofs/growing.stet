@@ -62,6 +62,7 @@ spec fn Search.could_lose(self, taken: [Size]) -> Bool {
 
 spec fn Search.are_remnants(self, remnants: Remnants, taken: [Size]) -> Bool {
   every index, draft in @drafts {
-    (remnants.get(index) else draft).members == left_after(draft.members, taken)
+    remnant = remnants.get(index) else draft
+    remnant.members == left_after(draft.members, taken) and remnant.is_lot(@bales, @limits)
   }
 }
