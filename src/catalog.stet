@@ -1,39 +1,9 @@
-// Turns a plan into a catalog. Whatever the plan says, no bale is lost and no bad lot gets through.
+// A sale's numbered lots and its leftovers.
+import ./grouping { group_bales }
+import ./lotting { Lotting }
 import ./lots { Lot, is_valid_lot }
 import ./withdrawals { Withdrawal }
 import ./wool { Bale, Limits, LotNumber, max_lot_number }
-
-// For each bale, the index of its lot, or none if it's left over.
-pub data Plan { lot_count: Size, lot_of: List<Size?> }
-
-// The positions that `lot_of` gives to a lot, or for none, to the leftovers.
-pub spec fn positions_in(lot: Int?, lot_of: [Size?]) -> [Int] {
-  claim every at in result { 0 <= at < lot_of.size and lot_of[at] == lot }
-  claim every at in 0..lot_of.size {
-    if lot_of[at] == lot { result.has(at) }
-  }
-
-  claim result.all_distinct(at => at)
-
-  if lot_of.size == 0 { return [] }
-  last = lot_of.size - 1
-  earlier = positions_in(lot, lot_of[..last])
-  if lot_of[last] == lot { earlier + [last] } else { earlier }
-}
-
-pub spec fn bales_in(lot: Int?, lot_of: [Size?], bales: [Bale]) -> [Bale] {
-  require lot_of.size <= bales.size
-
-  positions_in(lot, lot_of).map(at => bales[at])
-}
-
-pub spec fn Plan.is_valid(self, bales: [Bale], limits: Limits) -> Bool {
-  @lot_of.size == bales.size
-    and (every lot in @lot_of {
-      if lot is some(index) { index < @lot_count }
-    })
-    and every index in 0..@lot_count { is_valid_lot(bales_in(index, @lot_of, bales), limits) }
-}
 
 // A catalog's lots are in order of number. The new ones are together and have consecutive numbers.
 // Those that were kept from an earlier catalog may come before them or after.
@@ -131,41 +101,13 @@ pub fn Catalog.lot_numbers(self, bales: [Bale]) -> List<Int?> {
   bales.map(bale => numbers.get((bale.brand, bale.id)))
 }
 
-pub fn Catalog.of(bales: [Bale], plan: Plan, limits: Limits) -> Catalog {
-  require plan.lot_of.size == bales.size
-  proved require plan.is_valid(bales, limits)
-  claim never panics
-  claim result.lots.size == plan.lot_count
-    and result.leftovers == bales_in(none, plan.lot_of, bales)
-  claim result.numbering == Numbering { new_count: plan.lot_count } and result.withdrawn.size == 0
-  claim every index, lot in result.lots { lot.bales == bales_in(index, plan.lot_of, bales) }
-  claim every lot in result.lots { lot.meets(limits) }
+pub fn build_catalog(bales: [Bale], limits: Limits) -> Catalog {
+  claim result.is_finished(limits) and result.numbering.kept.size == 0
+  claim result.withdrawn.size == 0
+  claim every index in 0..result.lots.size { result.numbering.number_of(index) == index + 1 }
   claim every bale: Bale { result.times_listed(bale) == bales.count_of(bale) }
 
-  var groups = List.filled(plan.lot_count, List<Bale>()), leftovers = List<Bale>()
-  for at, bale in bales {
-    invariant leftovers == bales_in(none, plan.lot_of[..at], bales)
-    invariant groups.size == plan.lot_count
-      and every index, group in groups { group == bales_in(index, plan.lot_of[..at], bales) }
-    invariant every other: Bale {
-      groups.sum(group => group.count_of(other)) + leftovers.count_of(other)
-        == bales[..at].count_of(other)
-    }
-
-    if plan.lot_of[at] is some(index) { groups[index].push(bale) } else { leftovers.push(bale) }
-  }
-
-  var finished = List<Lot>()
-  for at, group in groups {
-    invariant finished.size == at and every index, lot in finished { lot.bales == groups[index] }
-    invariant every other: Bale {
-      finished.sum(lot => lot.bales.count_of(other))
-        == groups[..at].sum(done => done.count_of(other))
-    }
-
-    prove is_valid_lot(group, limits)
-    finished.push(Lot.of(group, limits) else panic("the plan has a lot that breaks the limits"))
-  }
-
-  Catalog { lots: finished, leftovers, numbering: Numbering { new_count: plan.lot_count } }
+  Lotting { lots, leftovers } = take group_bales(bales, limits)
+  numbering = Numbering { new_count: lots.size }
+  Catalog { lots, leftovers, numbering }
 }

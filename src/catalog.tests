@@ -1,26 +1,11 @@
-import sim
-import tasks
+import ./lotting { Plan }
 import ./samples { bale, micron_limits }
-
-test "each bale goes where the plan puts it" {
-  bales = [bale(18), bale(25), bale(30), bale(19), bale(25.5)]
-  plan = Plan { lot_count: 2, lot_of: [0, 1, none, 0, 1] }
-  catalog = Catalog.of(bales, plan, micron_limits(2, 4))
-  expect catalog.lots.map(lot => lot.bales) == [[bale(18), bale(19)], [bale(25), bale(25.5)]]
-  expect catalog.leftovers == [bale(30)]
-}
-
-test "a plan with a bad lot never becomes a catalog" {
-  bales = [bale(18), each(bale(25), bale(18, brand: "B"), bale(18, declared: "twine"), bale(none))]
-  plan = Plan { lot_count: 1, lot_of: [0, 0] }
-  sim.allow_panics(1)
-  expect tasks.isolated(() => Catalog.of(bales, plan, micron_limits(2, 4))) fails
-}
 
 test "a bale's lot number is found by both its brand and its id" {
   bales = [bale(18, id: "2"), bale(18, brand: "B"), bale(18), bale(18, brand: "C")]
-  var catalog =
-    Catalog.of(bales, Plan { lot_count: 2, lot_of: [1, 0, 1, none] }, micron_limits(1, 4))
+  plan = Plan { lot_count: 2, lot_of: [1, 0, 1, none] }
+  Lotting { lots, leftovers } = take Lotting.of(bales, plan, micron_limits(1, 4))
+  var catalog = Catalog { lots, leftovers, numbering: Numbering { new_count: 2 } }
   expect catalog.lot_numbers(bales) == [some(2), some(1), some(2), none]
 
   catalog.numbering = Numbering.of([4], 10, 1)

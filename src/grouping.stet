@@ -1,7 +1,7 @@
 // Groups a whole sale. It has each pool searched, and gathers their lots into one plan.
 part proofs/grouping
 
-import ./catalog { Catalog, Plan, bales_in, positions_in }
+import ./lotting { Lotting, Plan, bales_in, positions_in }
 import ./lots { has_every_result, is_valid_lot, share_pool }
 import ./pools { pools_of }
 import ./proofs/groups {
@@ -93,11 +93,9 @@ fn make_plan(bales: [Bale], limits: Limits) -> Plan {
   Plan { lot_count: found.size, lot_of }
 }
 
-pub fn build_catalog(bales: [Bale], limits: Limits) -> Catalog {
-  claim result.is_finished(limits) and result.numbering.kept.size == 0
-  claim result.withdrawn.size == 0
-  claim every index in 0..result.lots.size { result.numbering.number_of(index) == index + 1 }
+pub fn group_bales(bales: [Bale], limits: Limits) -> Lotting {
+  claim result.is_finished(limits)
   claim every bale: Bale { result.times_listed(bale) == bales.count_of(bale) }
 
-  Catalog.of(bales, make_plan(bales, limits), limits)
+  Lotting.of(bales, make_plan(bales, limits), limits)
 }

@@ -1,4 +1,5 @@
 import random
+import ./catalog { build_catalog }
 import ./growing { grown_lots }
 import ./lots { Lot }
 import ./report
@@ -9,11 +10,11 @@ import ./wool { Amount, LabTest, Reading, Tolerance, Weight }
 // Shows each lot's microns, and then the leftovers', as in "18 18.5 | 21 21 / 30".
 fn grouped(bales: [Bale], min_bales: Int, max_bales: Int) -> Text {
   limits = micron_limits(min_bales, max_bales)
-  catalog = build_catalog(bales, limits)
+  lotting = group_bales(bales, limits)
 
   // These examples are small, but have to work without trying every grouping.
-  expect placed_by_growing(bales, limits) == bales.size - catalog.leftovers.size
-  "{catalog.lots.map(lot => microns(lot.bales)).join(" | ")} / {microns(catalog.leftovers)}".trim()
+  expect placed_by_growing(bales, limits) == bales.size - lotting.leftovers.size
+  "{lotting.lots.map(lot => microns(lot.bales)).join(" | ")} / {microns(lotting.leftovers)}".trim()
 }
 
 // How many bales would be placed if every pool were searched as a large one is.
@@ -68,16 +69,16 @@ test "alike bales are left over only when no split of them fits the limits" {
   count = each(0..=20)
   min_bales = each(1..=6)
   max_bales = min_bales + each(0..=2)
-  catalog = build_catalog(List.filled(count, bale(18)), micron_limits(min_bales, max_bales))
-  expect catalog.leftovers.size == max(0, count - count / min_bales * max_bales)
+  lotting = group_bales(List.filled(count, bale(18)), micron_limits(min_bales, max_bales))
+  expect lotting.leftovers.size == max(0, count - count / min_bales * max_bales)
   expect placed_by_growing(List.filled(count, bale(18)), micron_limits(min_bales, max_bales))
-    == count - catalog.leftovers.size
+    == count - lotting.leftovers.size
 }
 
 test "a minimum that's out of reach is given up on quickly" {
   bales = List.filled(1000, bale(18))
-  expect build_catalog(bales, micron_limits(1001, 1001)).leftovers.size == 1000
-  expect build_catalog(bales, micron_limits(600, 700)).leftovers.size == 300
+  expect group_bales(bales, micron_limits(1001, 1001)).leftovers.size == 1000
+  expect group_bales(bales, micron_limits(600, 700)).leftovers.size == 300
 }
 
 test "no leftover could have joined a lot in its pool" (
@@ -85,9 +86,9 @@ test "no leftover could have joined a lot in its pool" (
   sample_limits: SampleLimits,
 ) {
   limits = sample_limits.limits()
-  catalog = build_catalog(bales_from(samples), limits)
-  for leftover in catalog.leftovers {
-    for lot in catalog.lots.filter(lot => lot.bales[0].pool() == leftover.pool()) {
+  lotting = group_bales(bales_from(samples), limits)
+  for leftover in lotting.leftovers {
+    for lot in lotting.lots.filter(lot => lot.bales[0].pool() == leftover.pool()) {
       expect Lot.of(lot.bales + [leftover], limits) is none
     }
   }
@@ -112,8 +113,8 @@ test "the search doesn't overflow on the largest numbers" {
     200,
     at => bale(if at % 2 == 0 { 1_000_000 } else { -1_000_000 }, weight: 1_000_000),
   )
-  expect build_catalog(bales, micron_limits(200, 200, tolerance: 1_000_000)).lots.size == 1
-  expect build_catalog(bales, micron_limits(Int.max_value(), Int.max_value())).lots.is_empty()
+  expect group_bales(bales, micron_limits(200, 200, tolerance: 1_000_000)).lots.size == 1
+  expect group_bales(bales, micron_limits(Int.max_value(), Int.max_value())).lots.is_empty()
 }
 
 test "growing lots places nearly as many bales as the best possible grouping" {
@@ -147,20 +148,20 @@ test "of ten or fewer tested bales of one kind, as many are placed as any groupi
   ]
   var sale = clips.flat_map(clip => clip) + [bale(none, id: "untested")]
   rng.shuffle(edit sale)
-  catalog = build_catalog(sale, limits)
+  lotting = group_bales(sale, limits)
   for clip in clips {
-    expect clip.count(member => not catalog.leftovers.has(member)) == most_placeable(clip, limits)
+    expect clip.count(member => not lotting.leftovers.has(member)) == most_placeable(clip, limits)
   }
 
   expect make_plan(sale.reversed(), limits).lot_of == make_plan(sale, limits).lot_of.reversed()
 }
 
-// `Catalog.of` panics at a lot that breaks the limits.
+// `Lotting.of` panics at a lot that breaks the limits.
 test "every plan is valid, and keeps clean bales out of declared lots" (
   samples: List<Sample>,
   sample_limits: SampleLimits,
 ) {
-  for lot in build_catalog(bales_from(samples), sample_limits.limits()).lots {
+  for lot in group_bales(bales_from(samples), sample_limits.limits()).lots {
     expect lot.declarations.is_empty() or lot.bales.all(bale => not bale.declarations.is_empty())
   }
 }

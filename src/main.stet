@@ -4,8 +4,7 @@ import io
 import system
 import unicode
 import ./bale_file { LotColumn, column_key, fixed_columns, lot_heading, read_lot_number }
-import ./catalog { Catalog, Numbering, OutOfNumbers }
-import ./grouping
+import ./catalog { Catalog, Numbering, OutOfNumbers, build_catalog }
 import ./report
 import ./reruns { NumberTaken }
 import ./wool {
@@ -109,12 +108,12 @@ fn catalog_of(bales: [Bale], limits: Limits, should_keep: Bool, first_lot: LotNu
   claim if succeeds { result.is_finished(limits) }
   claim if succeeds and should_keep { result == reruns.rebuild_catalog(bales, limits, first_lot) }
   claim if not should_keep and first_lot is none {
-    succeeds and result == grouping.build_catalog(bales, limits)
+    succeeds and result == build_catalog(bales, limits)
   }
 
   // In a first run, the first lot changes only the numbers, and is refused only if they run out.
   claim if not should_keep and first_lot is some(first) {
-    plain = grouping.build_catalog(bales, limits)
+    plain = build_catalog(bales, limits)
     if first + plain.lots.size - 1 > max_lot_number {
       fails
     } else {
@@ -135,7 +134,7 @@ fn catalog_of(bales: [Bale], limits: Limits, should_keep: Bool, first_lot: LotNu
     }
   }
 
-  var sale = grouping.build_catalog(bales, limits)
+  var sale = build_catalog(bales, limits)
   if first_lot is some(first) {
     sale.numbering = Numbering.of([], first, sale.lots.size) catch e {
       fail out_of_numbers(e, first_lot)

@@ -1,5 +1,5 @@
 import random
-import ./grouping { build_catalog }
+import ./catalog { build_catalog }
 import ./reruns { rebuild_catalog }
 import ./samples { Sample, SampleLimits, bale, bales_from, drawn_rerun, micron_limits }
 import ./wool { Amount, LabTest, LotNumber, Reading }

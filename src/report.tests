@@ -1,4 +1,4 @@
-import ./grouping { build_catalog }
+import ./catalog { build_catalog }
 import ./samples { Sample, SampleLimits, bale, bales_from, micron_limits }
 import ./wool { LabTest }
 

@@ -1,7 +1,7 @@
 // Catalogs a sale that has been published before. A published lot is kept whole or withdrawn whole,
 // and its number is never given to other bales.
 import ./catalog { Catalog, Numbering }
-import ./grouping { build_catalog }
+import ./grouping { group_bales }
 import ./lots { Lot, is_valid_lot }
 import ./withdrawals { Withdrawal, fault_of }
 import ./wool { Bale, Limits, LotNumber, max_lot_number, published_lots_have_one_brand }
@@ -162,7 +162,7 @@ pub fn rebuild_catalog(bales: [Bale], limits: Limits, first_lot: LotNumber? = no
   // The first lot has no say in which lots are kept, which are made, or what's left over.
   claim if succeeds {
     review = review_lots(bales, limits)
-    rest = build_catalog(bales_outside(review.numbers, bales), limits)
+    rest = group_bales(bales_outside(review.numbers, bales), limits)
     at = result.numbering.new_at
     result.lots == review.kept[..at] + rest.lots + review.kept[at..]
       and result.leftovers == rest.leftovers
@@ -179,7 +179,7 @@ pub fn rebuild_catalog(bales: [Bale], limits: Limits, first_lot: LotNumber? = no
 
   // It's refused only if one of those numbers is too high or is in the file.
   claim if fails and first_lot is some(first) {
-    rest = build_catalog(bales_outside(review_lots(bales, limits).numbers, bales), limits)
+    rest = group_bales(bales_outside(review_lots(bales, limits).numbers, bales), limits)
     last = first + rest.lots.size - 1
     last > max_lot_number or any bale in bales {
       bale.published_lot is some(number) and first <= number <= last
@@ -187,7 +187,7 @@ pub fn rebuild_catalog(bales: [Bale], limits: Limits, first_lot: LotNumber? = no
   }
 
   Review { kept, numbers, withdrawn } = take review_lots(bales, limits)
-  fresh = build_catalog(bales_outside(numbers, bales), limits)
+  fresh = group_bales(bales_outside(numbers, bales), limits)
   in_file = bales.filter_map(bale => bale.published_lot)
   first_new = if first_lot is some(first) { first } else { (in_file.max() else 0) + 1 }
   numbering = Numbering.of(numbers, first_new, fresh.lots.size)

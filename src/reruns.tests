@@ -90,7 +90,7 @@ test "a rerun agrees with a plain reading of the rules" (seed: u32, sample_limit
     }
   }
 
-  fresh = build_catalog(rest, limits)
+  fresh = group_bales(rest, limits)
   first_lot: LotNumber? = if each(false, true) { 1 + rng.below(110) } else { none }
   first = if first_lot is some(number) { number } else { highest + 1 }
   for index, lot in fresh.lots {

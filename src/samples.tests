@@ -1,6 +1,6 @@
 // Bales and limits for the tests of several modules.
 import random
-import ./grouping { build_catalog }
+import ./grouping { group_bales }
 import ./wool { Amount, Bale, LabTest, Limits, Reading, Tolerance, Weight }
 
 pub fn bale(
@@ -76,7 +76,7 @@ fn drawn_sample(edit rng: random.Rng) -> Sample {
 pub fn drawn_rerun(edit rng: random.Rng, limits: Limits) -> List<Bale> {
   var samples = List.filled_by(rng.below(30), _ => drawn_sample(edit rng))
   earlier = bales_from(samples)
-  lots = build_catalog(earlier, limits).lots
+  lots = group_bales(earlier, limits).lots
   for edit sample in samples {
     if rng.below(8) == 0 {
       sample = Sample { ..drawn_sample(edit rng), is_other_brand: sample.is_other_brand }
