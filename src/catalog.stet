@@ -1,75 +1,39 @@
-// A sale's numbered lots and its leftovers.
+// A sale's numbered lots and its leftovers, and how a first run makes them.
 import ./grouping { group_bales }
+import ./lots { is_valid_lot }
 import ./lotting { Lotting }
-import ./lots { Lot, is_valid_lot }
+import ./numbering { NumberedLot, are_numbered_from, check_numbers, number_lots }
 import ./withdrawals { Withdrawal }
 import ./wool { Bale, Limits, LotNumber, max_lot_number }
 
-// A catalog's lots are in order of number. The new ones are together and have consecutive numbers.
-// Those that were kept from an earlier catalog may come before them or after.
-pub data Numbering {
-  kept: List<LotNumber> = [],
-  first_new: Size = 1,  // The number of the first new lot.
-  new_at: Size = 0,     // Its index, which is how many kept lots come before it.
-  new_count: Size = 0,
-} where new_at <= kept.size
-
-pub data OutOfNumbers { first_new: Int, new_lots: Int }
-
-// `kept` is in rising order.
-pub fn Numbering.of(take kept: List<LotNumber>, first_new: Size, new_count: Size) -> Numbering {
-  claim fails == (first_new + new_count - 1 > max_lot_number)
-  claim if succeeds {
-    result.kept == old kept and result.first_new == first_new and result.new_count == new_count
-  }
-
-  if first_new + new_count - 1 > max_lot_number {
-    fail OutOfNumbers { first_new, new_lots: new_count }
-  }
-
-  new_at = kept.find_where(number => number >= first_new) else kept.size
-  Numbering { kept, first_new, new_at, new_count }
-}
-
-pub fn Numbering.is_kept(self, index: Int) -> Bool {
-  index < @new_at or @new_at + @new_count <= index < @kept.size + @new_count
-}
-
-pub fn Numbering.number_of(self, index: Size) -> Int {
-  claim never panics
-
-  if not @is_kept(index) { return @first_new + (index - @new_at) }
-  if index < @new_at { @kept[index] } else { @kept[index - @new_count] }
-}
-
 pub data Catalog {
-  lots: List<Lot>,
+  entries: List<NumberedLot>,  // The lots, in order of number.
   leftovers: List<Bale>,
-  numbering: Numbering,
   withdrawn: List<Withdrawal> = [],
   is_rerun: Bool = false,
 }
 
 pub spec fn Catalog.times_listed(self, bale: Bale) -> Int {
-  @lots.sum(lot => lot.bales.count_of(bale)) + @leftovers.count_of(bale)
+  @entries.sum(entry => entry.lot.bales.count_of(bale)) + @leftovers.count_of(bale)
 }
 
-pub spec fn Catalog.bales(self) -> [Bale] { @lots.flat_map(lot => lot.bales) + @leftovers }
+pub spec fn Catalog.bales(self) -> [Bale] {
+  @entries.flat_map(entry => entry.lot.bales) + @leftovers
+}
 
 // Whether every lot meets the limits, and no leftover could simply be added to a new one.
 pub spec fn Catalog.is_finished(self, limits: Limits) -> Bool {
-  every index, lot in @lots {
-    lot.meets(limits)
-      and (@numbering.is_kept(index)
-        or every bale in @leftovers { not is_valid_lot(lot.bales + [bale], limits) })
+  every entry in @entries {
+    entry.lot.meets(limits)
+      and (entry.is_kept
+        or every bale in @leftovers { not is_valid_lot(entry.lot.bales + [bale], limits) })
   }
 }
 
 // Whether the lot that has this number has a bale with this brand and id.
 spec fn Catalog.has_in_lot(self, number: Int, name: (Text, Text)) -> Bool {
-  any index, lot in @lots {
-    number == @numbering.number_of(index)
-      and any bale in lot.bales { (bale.brand, bale.id) == name }
+  any entry in @entries {
+    entry.number == number and any bale in entry.lot.bales { (bale.brand, bale.id) == name }
   }
 }
 
@@ -80,34 +44,50 @@ pub fn Catalog.lot_numbers(self, bales: [Bale]) -> List<Int?> {
     if result[at] is some(number) {
       @has_in_lot(number, (bale.brand, bale.id))
     } else {
-      every lot in @lots { not lot.bales.has(bale) }
+      every entry in @entries { not entry.lot.bales.has(bale) }
     }
   }
 
   var numbers = Map<(Text, Text), Int>()
-  for index, lot in @lots {
-    for at, bale in lot.bales {
+  for index, entry in @entries {
+    for at, bale in entry.lot.bales {
       invariant every name, number in numbers { @has_in_lot(number, name) }
-      invariant every done in @lots[..index] {
-        every other in done.bales { numbers.has((other.brand, other.id)) }
+      invariant every done in @entries[..index] {
+        every other in done.lot.bales { numbers.has((other.brand, other.id)) }
       }
 
-      invariant every other in lot.bales[..at] { numbers.has((other.brand, other.id)) }
+      invariant every other in entry.lot.bales[..at] { numbers.has((other.brand, other.id)) }
 
-      numbers[(bale.brand, bale.id)] = @numbering.number_of(index)
+      numbers[(bale.brand, bale.id)] = entry.number
     }
   }
 
   bales.map(bale => numbers.get((bale.brand, bale.id)))
 }
 
-pub fn build_catalog(bales: [Bale], limits: Limits) -> Catalog {
-  claim result.is_finished(limits) and result.numbering.kept.size == 0
-  claim result.withdrawn.size == 0
-  claim every index in 0..result.lots.size { result.numbering.number_of(index) == index + 1 }
-  claim every bale: Bale { result.times_listed(bale) == bales.count_of(bale) }
+// Catalogs a sale that hasn't been published before.
+pub fn build_catalog(bales: [Bale], limits: Limits, first_lot: LotNumber? = none) -> Catalog {
+  claim if succeeds {
+    result.is_finished(limits) and result.withdrawn.size == 0 and not result.is_rerun
+  }
+
+  claim if succeeds {
+    every bale: Bale { result.times_listed(bale) == bales.count_of(bale) }
+  }
+
+  // The first lot changes only the numbers, and is refused only if they run out.
+  claim if succeeds {
+    lotting = group_bales(bales, limits)
+    are_numbered_from(first_lot else 1, result.entries, lotting.lots)
+      and result.leftovers == lotting.leftovers
+  }
+
+  claim fails
+    == (first_lot is some(first)
+      and first + group_bales(bales, limits).lots.size - 1 > max_lot_number)
 
   Lotting { lots, leftovers } = take group_bales(bales, limits)
-  numbering = Numbering { new_count: lots.size }
-  Catalog { lots, leftovers, numbering }
+  entries = number_lots(lots, first_lot, [])
+  if first_lot is not none { check_numbers(entries, []) }
+  Catalog { entries, leftovers }
 }

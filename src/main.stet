@@ -4,9 +4,11 @@ import io
 import system
 import unicode
 import ./bale_file { LotColumn, column_key, fixed_columns, lot_heading, read_lot_number }
-import ./catalog { Catalog, Numbering, OutOfNumbers, build_catalog }
+import ./catalog { Catalog, build_catalog }
+import ./grouping
+import ./numbering { NumberTaken, OutOfNumbers }
 import ./report
-import ./reruns { NumberTaken }
+import ./reruns { rebuild_catalog }
 import ./wool {
   Amount, Bale, LabTest, Limits, LotNumber, Tolerance, max_lot_number,
   published_lots_have_one_brand,
@@ -106,42 +108,28 @@ fn number_taken(error: NumberTaken) -> Failure {
 fn catalog_of(bales: [Bale], limits: Limits, should_keep: Bool, first_lot: LotNumber?) -> Catalog {
   proved require published_lots_have_one_brand(bales)
   claim if succeeds { result.is_finished(limits) }
-  claim if succeeds and should_keep { result == reruns.rebuild_catalog(bales, limits, first_lot) }
-  claim if not should_keep and first_lot is none {
-    succeeds and result == build_catalog(bales, limits)
+  claim if succeeds and should_keep { result == rebuild_catalog(bales, limits, first_lot) }
+  claim if succeeds and not should_keep { result == build_catalog(bales, limits, first_lot) }
+
+  // A first run is refused only if its first lot leaves too few numbers.
+  claim if not should_keep {
+    fails
+      == (first_lot is some(first)
+        and first + grouping.group_bales(bales, limits).lots.size - 1 > max_lot_number)
   }
 
-  // In a first run, the first lot changes only the numbers, and is refused only if they run out.
-  claim if not should_keep and first_lot is some(first) {
-    plain = build_catalog(bales, limits)
-    if first + plain.lots.size - 1 > max_lot_number {
-      fails
+  {
+    if should_keep {
+      rebuild_catalog(bales, limits, first_lot)
     } else {
-      succeeds
-        and result == Catalog { ..plain, numbering: result.numbering }
-        and every index in 0..result.lots.size {
-          result.numbering.number_of(index) == first + index
-        }
+      build_catalog(bales, limits, first_lot)
+    }
+  } catch e {
+    fail match e {
+      OutOfNumbers(error) => out_of_numbers(error, first_lot)
+      NumberTaken(error) => number_taken(error)
     }
   }
-
-  if should_keep {
-    return reruns.rebuild_catalog(bales, limits, first_lot) catch e {
-      fail match e {
-        OutOfNumbers(error) => out_of_numbers(error, first_lot)
-        NumberTaken(error) => number_taken(error)
-      }
-    }
-  }
-
-  var sale = build_catalog(bales, limits)
-  if first_lot is some(first) {
-    sale.numbering = Numbering.of([], first, sale.lots.size) catch e {
-      fail out_of_numbers(e, first_lot)
-    }
-  }
-
-  sale
 }
 
 fn save_failure(error: io.Error) -> Failure {

@@ -2,15 +2,17 @@
 // doesn't depend on the order in which the search tried things.
 part proofs/reasons
 
-import ./catalog { Catalog, Numbering }
+import ./catalog { Catalog }
 import ./lots {
   Lot, all_within_limits, find_outlier, has_every_result, is_valid_lot, is_within, result_of,
   share_pool, weight_of,
 }
+import ./numbering { NumberedLot }
 import ./strays { are_near, are_near_on_all_tests, is_near }
 import ./wool { Bale, Limits, Pool }
 
-// Tests and lots are given by their indexes. A count of bales includes the leftover itself.
+// A test is given by its index, and a lot by its number. A count of bales includes the leftover
+// itself.
 pub type Reason =
   // With these four, no grouping of the pool could have placed the bale.
   | untested(tests: List<Int>)
@@ -78,28 +80,24 @@ pub spec fn is_drawn_from(group: [Bale], bales: [Bale]) -> Bool {
   every bale in group { group.count_of(bale) <= bales.count_of(bale) }
 }
 
-// What the next three assert about a bale and the lot at `index`.
-pub spec fn Reason.rules_out_lot(
-  self,
-  bale: Bale,
-  lot: Lot,
-  index: Int,
-  numbering: Numbering,
-  limits: Limits,
-) -> Bool {
+// What the next three assert about a bale and the lot that they name.
+pub spec fn Reason.rules_out_lot(self, bale: Bale, entry: NumberedLot, limits: Limits) -> Bool {
+  lot = entry.lot
   joined = [bale] + lot.bales
   match self {
     :nearest_lot_is_full(named) => {
-      named == index and lot.bales.size == limits.max_bales and all_within_limits(joined, limits)
+      named == entry.number
+        and lot.bales.size == limits.max_bales
+        and all_within_limits(joined, limits)
     }
     :nearest_lot_is_published(named) => {
-      named == index
-        and numbering.is_kept(index)
+      named == entry.number
+        and entry.is_kept
         and lot.bales.size < limits.max_bales
         and all_within_limits(joined, limits)
     }
     :upsets_nearest_lot(named, test, outlier_id) => {
-      named == index and 0 <= test < limits.tests.size and any outlier in joined {
+      named == entry.number and 0 <= test < limits.tests.size and any outlier in joined {
         outlier.id == outlier_id
           and not is_within(outlier, joined, test, limits.tests[test].tolerance.units)
       }
@@ -113,15 +111,12 @@ pub spec fn Reason.is_true_of(self, bale: Bale, catalog: Catalog, limits: Limits
   match self {
     :untested(_) | :too_few_bales(_) | :too_few_near(_, _) | :too_few_near_on_all_tests(_) =>
       @rules_out_any_lot(bale, peers_of(bale, catalog.bales(), limits), limits)
-    :nearest_lot_is_full(index)
-        | :nearest_lot_is_published(index)
-        | :upsets_nearest_lot(index, _, _) => {
-      has_every_result(bale, limits)
-        and catalog.lots.get(index) is some(lot)
-        and is_pool_of(lot, bale)
-        and @rules_out_lot(bale, lot, index, catalog.numbering, limits)
+    :nearest_lot_is_full(_) | :nearest_lot_is_published(_) | :upsets_nearest_lot(_, _, _) => {
+      has_every_result(bale, limits) and any entry in catalog.entries {
+        is_pool_of(entry.lot, bale) and @rules_out_lot(bale, entry, limits)
+      }
     }
-    :no_lot_found => every lot in catalog.lots { not is_pool_of(lot, bale) }
+    :no_lot_found => every entry in catalog.entries { not is_pool_of(entry.lot, bale) }
   }
 }
 
@@ -135,29 +130,29 @@ data Peers { bales: List<Bale> = [], lots: List<Int> = [] }
 fn peers_by_pool(catalog: Catalog, limits: Limits) -> Map<Pool, Peers> {
   proved require catalog.is_finished(limits)
   claim every bale in catalog.leftovers { result.has(bale.pool()) }
-  claim are_peers(result, catalog.bales(), catalog.lots, limits)
+  claim are_peers(result, catalog.bales(), catalog.entries, limits)
 
   var pools = Map<Pool, Peers>()
-  for index, lot in catalog.lots {
+  for index, entry in catalog.entries {
     invariant are_peers(
       pools,
-      catalog.lots[..index].flat_map(done => done.bales),
-      catalog.lots[..index],
+      catalog.entries[..index].flat_map(done => done.lot.bales),
+      catalog.entries[..index],
       limits,
     )
 
-    proof lot_is_in_one_pool(lot, limits)
-    edit peers = pools.get_or_insert(lot.bales[0].pool(), Peers {})
+    proof lot_is_in_one_pool(entry.lot, limits)
+    edit peers = pools.get_or_insert(entry.lot.bales[0].pool(), Peers {})
     peers.lots.push(index)
-    peers.bales.extend(lot.bales)
+    peers.bales.extend(entry.lot.bales)
   }
 
   for at, bale in catalog.leftovers {
     invariant every done in catalog.leftovers[..at] { pools.has(done.pool()) }
     invariant are_peers(
       pools,
-      catalog.lots.flat_map(lot => lot.bales) + catalog.leftovers[..at],
-      catalog.lots,
+      catalog.entries.flat_map(entry => entry.lot.bales) + catalog.leftovers[..at],
+      catalog.entries,
       limits,
     )
 
@@ -213,42 +208,37 @@ fn distance(bale: Bale, lot: Lot, limits: Limits) -> (Int, F64) {
 }
 
 // Tolerance comes before size, so that a lot is only called full if more room would have helped.
-fn why_not_in_lot(
-  bale: Bale,
-  lot: Lot,
-  index: Int,
-  numbering: Numbering,
-  limits: Limits,
-) -> Reason {
-  proved require lot.meets(limits) and is_pool_of(lot, bale) and has_every_result(bale, limits)
-  proved require numbering.is_kept(index) or not is_valid_lot(lot.bales + [bale], limits)
+fn why_not_in_lot(bale: Bale, entry: NumberedLot, limits: Limits) -> Reason {
+  proved require entry.lot.meets(limits) and is_pool_of(entry.lot, bale)
+  proved require has_every_result(bale, limits)
+  proved require entry.is_kept or not is_valid_lot(entry.lot.bales + [bale], limits)
   claim never panics
-  claim result.rules_out_lot(bale, lot, index, numbering, limits)
+  claim result.rules_out_lot(bale, entry, limits)
 
-  joined = [bale] + lot.bales
+  joined = [bale] + entry.lot.bales
   for test, lab_test in limits.tests {
     if find_outlier(joined, test, lab_test.tolerance) is some(at) {
-      return :upsets_nearest_lot(index, test, joined[at].id)
+      return :upsets_nearest_lot(entry.number, test, joined[at].id)
     }
   }
 
-  if lot.bales.size == limits.max_bales { return :nearest_lot_is_full(index) }
-  if not numbering.is_kept(index) { panic("the search left out a bale that fits a lot") }
-  :nearest_lot_is_published(index)
+  if entry.lot.bales.size == limits.max_bales { return :nearest_lot_is_full(entry.number) }
+  if not entry.is_kept { panic("the search left out a bale that fits a lot") }
+  :nearest_lot_is_published(entry.number)
 }
 
 fn reason_for(bale: Bale, peers: Peers, catalog: Catalog, limits: Limits) -> Reason {
   proved require catalog.is_finished(limits) and catalog.leftovers.has(bale)
-  proved require peers.are_of(bale.pool(), catalog.bales(), catalog.lots, limits)
+  proved require peers.are_of(bale.pool(), catalog.bales(), catalog.entries, limits)
   claim never panics
   claim result.is_true_of(bale, catalog, limits)
 
   if why_no_lot_is_possible(bale, peers.bales, limits) is some(reason) { return reason }
 
   // Of equally near lots this takes the first, which has the lowest number.
-  nearest = peers.lots.min_by(index => distance(bale, catalog.lots[index], limits))
+  nearest = peers.lots.min_by(index => distance(bale, catalog.entries[index].lot, limits))
     else return :no_lot_found
-  why_not_in_lot(bale, catalog.lots[nearest], nearest, catalog.numbering, limits)
+  why_not_in_lot(bale, catalog.entries[nearest], limits)
 }
 
 // Returns a reason for each leftover, in the same order.

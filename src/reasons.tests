@@ -33,15 +33,15 @@ test "a bale may be near some on each test, and near none on all of them" {
 
 test "the nearest lot may be full" {
   bales = [bale(10), bale(10), bale(18), bale(18), bale(18)]
-  expect reasons_for(bales, micron_limits(2, 2, tolerance: each(0, 1))) == [:nearest_lot_is_full(1)]
+  expect reasons_for(bales, micron_limits(2, 2, tolerance: each(0, 1))) == [:nearest_lot_is_full(2)]
 }
 
 test "the reason names the bale that would be out of tolerance" {
   pair = [bale(18, id: "1"), bale(18, id: "2")]
   expect reasons_for(pair + [bale(19.9, id: "light")], micron_limits(2, 4))
-    == [:upsets_nearest_lot(0, 0, "light")]
+    == [:upsets_nearest_lot(1, 0, "light")]
   expect reasons_for(pair + [bale(19.9, weight: 300, id: "heavy")], micron_limits(2, 4))
-    == [:upsets_nearest_lot(0, 0, "1")]
+    == [:upsets_nearest_lot(1, 0, "1")]
 }
 
 test "a tolerance of 0 doesn't make every lot equally far" {
@@ -51,7 +51,7 @@ test "a tolerance of 0 doesn't make every lot equally far" {
     + List.filled(2, Bale { ..bale(0), results: [19.9, 11] })
     + [Bale { ..bale(0), results: [20, 10] }, Bale { ..bale(0, weight: 101), results: [20, 12] }]
   expect reasons_for(bales, limits)
-    == [:upsets_nearest_lot(1, 0, "1"), :upsets_nearest_lot(1, 0, "1")]
+    == [:upsets_nearest_lot(2, 0, "1"), :upsets_nearest_lot(2, 0, "1")]
 }
 
 // How far a bale is from a lot, in whole numbers: its largest gap on a test with no tolerance, and
@@ -71,6 +71,12 @@ fn exact_distance(leftover: Bale, lot: Lot, limits: Limits) -> (Int, Int) {
   (exact, scaled)
 }
 
+fn lot_numbered(number: Int, catalog: Catalog) -> Lot {
+  [entry] = catalog.entries.filter(other => other.number == number)
+    else panic("just one lot should have the number {number}")
+  entry.lot
+}
+
 test "the lot that a reason names is the nearest in its pool" {
   limits = SampleLimits {
     extra_min: 1,
@@ -88,9 +94,10 @@ test "the lot that a reason names is the nearest in its pool" {
 
     catalog = build_catalog(bales, limits)
     for at, reason in explain(catalog, limits) {
-      if reason is :nearest_lot_is_full(index) | :upsets_nearest_lot(index, _, _) {
-        distances = catalog.lots.map(lot => exact_distance(catalog.leftovers[at], lot, limits))
-        expect distances.all(other => distances[index] <= other)
+      if reason is :nearest_lot_is_full(number) | :upsets_nearest_lot(number, _, _) {
+        leftover = catalog.leftovers[at]
+        nearest = exact_distance(leftover, lot_numbered(number, catalog), limits)
+        expect catalog.entries.all(entry => nearest <= exact_distance(leftover, entry.lot, limits))
         named += 1
       }
     }
@@ -124,18 +131,18 @@ fn expect_true_reasons(catalog: Catalog, bales: [Bale], limits: Limits) {
       :too_few_bales(count) | :too_few_near(_, count) | :too_few_near_on_all_tests(count) => {
         expect count < limits.min_bales and not can_complete([leftover], others, limits)
       }
-      :nearest_lot_is_full(index) => {
-        joined = catalog.lots[index].bales + [leftover]
+      :nearest_lot_is_full(number) => {
+        joined = lot_numbered(number, catalog).bales + [leftover]
         expect joined.size == limits.max_bales + 1
         expect Lot.of(joined, Limits { ..limits, max_bales: joined.size }) is not none
       }
-      :nearest_lot_is_published(index) => {
-        lot = catalog.lots[index]
-        expect lot.bales.all(member => member.published_lot == catalog.numbering.number_of(index))
+      :nearest_lot_is_published(number) => {
+        lot = lot_numbered(number, catalog)
+        expect lot.bales.all(member => member.published_lot == number)
         expect Lot.of(lot.bales + [leftover], limits) is not none
       }
-      :upsets_nearest_lot(index, test, outlier_id) => {
-        joined = catalog.lots[index].bales + [leftover]
+      :upsets_nearest_lot(number, test, outlier_id) => {
+        joined = lot_numbered(number, catalog).bales + [leftover]
         outlier = joined.first_where(member => member.id == outlier_id) else panic("no such bale")
         pull = joined.sum(member => {
           member.weight.units * (member.reading(test).units - outlier.reading(test).units)
@@ -144,7 +151,8 @@ fn expect_true_reasons(catalog: Catalog, bales: [Bale], limits: Limits) {
         expect pull.abs()
           > joined.sum(member => member.weight.units) * limits.tests[test].tolerance.units
       }
-      :no_lot_found => expect catalog.lots.all(lot => lot.bales[0].pool() != leftover.pool())
+      :no_lot_found =>
+        expect catalog.entries.all(entry => entry.lot.bales[0].pool() != leftover.pool())
     }
   }
 }
@@ -181,23 +189,22 @@ fn rerun_reasons(bales: [Bale], max_bales: Int) -> List<Reason> {
 
 test "a kept lot is only called published if it suits the bale and has room" {
   lot = published_pair(7, 18)
-  expect rerun_reasons(lot + [bale(18)], 3) == [:nearest_lot_is_published(0)]
-  expect rerun_reasons(lot + [bale(18)], 2) == [:nearest_lot_is_full(0)]
-  expect rerun_reasons(lot + [bale(19.9, id: "late")], 3) == [:upsets_nearest_lot(0, 0, "late")]
+  expect rerun_reasons(lot + [bale(18)], 3) == [:nearest_lot_is_published(7)]
+  expect rerun_reasons(lot + [bale(18)], 2) == [:nearest_lot_is_full(7)]
+  expect rerun_reasons(lot + [bale(19.9, id: "late")], 3) == [:upsets_nearest_lot(7, 0, "late")]
 }
 
 test "of equally near lots, the one with the lowest number is named" {
   (first, second) = each((9, 2), (2, 9))
   bales = published_pair(first, 18) + published_pair(second, 19) + [bale(18.5)]
-  expect rerun_reasons(bales, 3) == [:nearest_lot_is_published(0)]
+  expect rerun_reasons(bales, 3) == [:nearest_lot_is_published(2)]
 
   // Here the tie is between a kept lot and a new one.
   expect rerun_reasons(published_pair(9, 18) + List.filled(3, bale(18)), 2)
-    == [:nearest_lot_is_full(0)]
+    == [:nearest_lot_is_full(9)]
 
   // A new lot with a lower number is named before a kept one.
   limits = micron_limits(2, 2)
   catalog = rebuild_catalog(published_pair(9, 18) + List.filled(3, bale(18)), limits, 3)
-  expect explain(catalog, limits) == [:nearest_lot_is_full(0)]
-  expect catalog.numbering.number_of(0) == 3
+  expect explain(catalog, limits) == [:nearest_lot_is_full(3)]
 }

@@ -1,6 +1,6 @@
 // Writes the catalog as text for people to read.
 import printf { replace_control_chars }
-import ./catalog { Catalog, Numbering }
+import ./catalog { Catalog }
 import ./columns { Alignment, is_row }
 import ./lots { Lot }
 import ./reasons { Reason }
@@ -108,14 +108,14 @@ fn withdrawal_lines(withdrawal: Withdrawal, limits: Limits) -> List<Text> {
   ]
 }
 
-fn reason_text(reason: Reason, bale: Bale, numbering: Numbering, limits: Limits) -> Text {
-  // A lot has the number here that it has in its heading.
+fn reason_text(reason: Reason, bale: Bale, limits: Limits) -> Text {
+  // The number that's printed is the reason's, which is the one in that lot's heading.
   claim if reason is :nearest_lot_is_full(lot) | :nearest_lot_is_published(lot) {
-    result.starts_with("It suits lot {numbering.number_of(lot)},")
+    result.starts_with("It suits lot {lot},")
   }
 
   claim if reason is :upsets_nearest_lot(lot, _, _) {
-    result.starts_with("If it joined lot {numbering.number_of(lot)},")
+    result.starts_with("If it joined lot {lot},")
   }
 
   kind = if bale.pool().is_declared { "declared" } else { "undeclared" }
@@ -132,12 +132,13 @@ fn reason_text(reason: Reason, bale: Bale, numbering: Numbering, limits: Limits)
         + "bales. {needs}, and {near_count(count)} near enough to join it."
     }
     :nearest_lot_is_full(lot) =>
-      "It suits lot {numbering.number_of(lot)}, but that's full, and no new lot was found for it."
-    :nearest_lot_is_published(lot) => "It suits lot {numbering.number_of(lot)}, but that's published, and no new lot was found for it."
+      "It suits lot {lot}, but that's full, and no new lot was found for it."
+    :nearest_lot_is_published(lot) =>
+      "It suits lot {lot}, but that's published, and no new lot was found for it."
     :upsets_nearest_lot(lot, test, outlier_id) => {
       lab_test = limits.tests[test]
       outlier = if outlier_id == bale.id { "it" } else { "bale {outlier_id}" }
-      "If it joined lot {numbering.number_of(lot)}, the nearest, {outlier} would be more than "
+      "If it joined lot {lot}, the nearest, {outlier} would be more than "
         + "{number(lab_test.tolerance)} from the average {lab_test.name}. No new lot was found for it."
     }
     :no_lot_found => {
@@ -156,34 +157,34 @@ fn near_count(count: Int) -> Text {
   }
 }
 
-fn leftover_lines(bale: Bale, reason: Reason, numbering: Numbering, limits: Limits) -> List<Text> {
+fn leftover_lines(bale: Bale, reason: Reason, limits: Limits) -> List<Text> {
   claim every declared in bale.declarations { result.has(declaration_line(declared)) }
 
   // A heading, the bale's own declarations and its reason, and nothing else.
   claim result.size == bale.declarations.size + 2
   claim result[0] == "Leftover: {bale.brand} bale {bale.id}, weight {number(bale.weight)}"
   claim every at, declared in bale.declarations { result[1 + at] == declaration_line(declared) }
-  claim result[result.size - 1] == "  {reason_text(reason, bale, numbering, limits)}"
+  claim result[result.size - 1] == "  {reason_text(reason, bale, limits)}"
 
   var lines: List<Text> = ["Leftover: {bale.brand} bale {bale.id}, weight {number(bale.weight)}"]
   for declared in bale.declarations { lines.push(declaration_line(declared)) }
-  lines.push("  {reason_text(reason, bale, numbering, limits)}")
+  lines.push("  {reason_text(reason, bale, limits)}")
   lines
 }
 
 fn summary_lines(catalog: Catalog, limits: Limits) -> List<Text> {
-  in_lots = catalog.lots.sum(lot => lot.bales.size)
+  in_lots = catalog.entries.sum(entry => entry.lot.bales.size)
   tolerances = limits.tests.map(test => "{test.name} {number(test.tolerance)}")
   var lines: List<Text> = [
     "{bale_count(in_lots + catalog.leftovers.size)}: {in_lots.with_commas()} in "
-      + "{catalog.lots.size.with_noun("lot", "lots")}, {catalog.leftovers.size.with_commas()} left over",
+      + "{catalog.entries.size.with_noun("lot", "lots")}, {catalog.leftovers.size.with_commas()} left over",
     "Bales per lot: {limits.min_bales} to {limits.max_bales}. Tolerances: {tolerances.join(", ")}.",
   ]
   if catalog.is_rerun {
-    kept = catalog.numbering.kept.size
+    kept = catalog.entries.count(entry => entry.is_kept)
     lines.push(
       "Lots: {kept.with_commas()} kept, {catalog.withdrawn.size.with_commas()} withdrawn, "
-        + "{(catalog.lots.size - kept).with_commas()} new."
+        + "{(catalog.entries.size - kept).with_commas()} new."
     )
   }
 
@@ -208,55 +209,45 @@ fn paragraph(lines: [Text]) -> Text {
 // The summary, and then one paragraph for each withdrawn lot, each lot and each leftover.
 fn paragraphs(catalog: Catalog, why: [Reason], limits: Limits) -> List<Text> {
   proved require why.size == catalog.leftovers.size
-  spec first_lot = 1 + catalog.withdrawn.size
-  claim result.size == first_lot + catalog.lots.size + catalog.leftovers.size
+  spec before_lots = 1 + catalog.withdrawn.size  // How many paragraphs come before the lots.
+  claim result.size == before_lots + catalog.entries.size + catalog.leftovers.size
   claim result[0] == paragraph(summary_lines(catalog, limits))
   claim every at, withdrawal in catalog.withdrawn {
     result[1 + at] == paragraph(withdrawal_lines(withdrawal, limits))
   }
 
-  claim every index, lot in catalog.lots {
-    result[first_lot + index]
-      == paragraph(lot_lines(lot, catalog.numbering.number_of(index), limits))
+  claim every index, entry in catalog.entries {
+    result[before_lots + index] == paragraph(lot_lines(entry.lot, entry.number, limits))
   }
 
   claim every at, bale in catalog.leftovers {
-    result[first_lot + catalog.lots.size + at]
-      == paragraph(leftover_lines(bale, why[at], catalog.numbering, limits))
+    result[before_lots + catalog.entries.size + at]
+      == paragraph(leftover_lines(bale, why[at], limits))
   }
 
   // These carry each paragraph's lines through to the claims of `catalog_text`.
-  claim every index, lot in catalog.lots {
-    shows(result[first_lot + index], lot_lines(lot, catalog.numbering.number_of(index), limits))
+  claim every index, entry in catalog.entries {
+    shows(result[before_lots + index], lot_lines(entry.lot, entry.number, limits))
   }
 
   claim every at, bale in catalog.leftovers {
-    shows(
-      result[first_lot + catalog.lots.size + at],
-      leftover_lines(bale, why[at], catalog.numbering, limits),
-    )
+    shows(result[before_lots + catalog.entries.size + at], leftover_lines(bale, why[at], limits))
   }
 
-  claim every index, lot in catalog.lots {
-    lot_lines(lot, catalog.numbering.number_of(index), limits) returns _
-  }
+  claim every entry in catalog.entries { lot_lines(entry.lot, entry.number, limits) returns _ }
 
-  claim every at, bale in catalog.leftovers {
-    leftover_lines(bale, why[at], catalog.numbering, limits) returns _
-  }
+  claim every at, bale in catalog.leftovers { leftover_lines(bale, why[at], limits) returns _ }
 
   var texts: List<Text> = [paragraph(summary_lines(catalog, limits))]
   for withdrawal in catalog.withdrawn {
     texts.push(paragraph(withdrawal_lines(withdrawal, limits)))
   }
 
-  for index, lot in catalog.lots {
-    texts.push(paragraph(lot_lines(lot, catalog.numbering.number_of(index), limits)))
+  for entry in catalog.entries {
+    texts.push(paragraph(lot_lines(entry.lot, entry.number, limits)))
   }
 
-  for at, bale in catalog.leftovers {
-    texts.push(paragraph(leftover_lines(bale, why[at], catalog.numbering, limits)))
-  }
+  for at, bale in catalog.leftovers { texts.push(paragraph(leftover_lines(bale, why[at], limits))) }
 
   texts
 }
@@ -266,20 +257,15 @@ pub fn catalog_text(catalog: Catalog, limits: Limits) -> Text {
   claim result == paragraphs(catalog, reasons.explain(catalog, limits), limits).join("\n")
 
   // However the page is put together, a buyer can find every line of each lot and leftover on it.
-  claim every index, lot in catalog.lots {
-    shows(result, lot_lines(lot, catalog.numbering.number_of(index), limits))
-  }
+  claim every entry in catalog.entries { shows(result, lot_lines(entry.lot, entry.number, limits)) }
 
   claim every at, bale in catalog.leftovers {
-    shows(
-      result,
-      leftover_lines(bale, reasons.explain(catalog, limits)[at], catalog.numbering, limits),
-    )
+    shows(result, leftover_lines(bale, reasons.explain(catalog, limits)[at], limits))
   }
 
   // Above all, nothing that a grower declared is left off it.
-  claim every lot in catalog.lots {
-    every bale in lot.bales {
+  claim every entry in catalog.entries {
+    every bale in entry.lot.bales {
       every declared in bale.declarations {
         result.contains(printed_line(declaration_line(declared)))
       }

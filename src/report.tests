@@ -45,9 +45,7 @@ test "large counts have commas" {
     == "2,000 bales: 1,000 in 1,000 lots, 1,000 left over"
 }
 
-fn worded(reason: Reason) -> Text {
-  reason_text(reason, bale(22, id: "7"), Numbering {}, micron_limits(4, 6))
-}
+fn worded(reason: Reason) -> Text { reason_text(reason, bale(22, id: "7"), micron_limits(4, 6)) }
 
 test "each reason is put in words" {
   expect worded(:too_few_bales(3))
@@ -58,12 +56,12 @@ test "each reason is put in words" {
   expect worded(:too_few_near_on_all_tests(3))
     == "Its results, taken together, are too far from its brand's other undeclared and fully tested bales. "
       + "A lot needs 4 bales, and only 2 are near enough to join it."
-  expect worded(:nearest_lot_is_full(0))
+  expect worded(:nearest_lot_is_full(1))
     == "It suits lot 1, but that's full, and no new lot was found for it."
-  expect worded(:upsets_nearest_lot(1, 0, "7"))
+  expect worded(:upsets_nearest_lot(2, 0, "7"))
     == "If it joined lot 2, the nearest, it would be more than 1 from the average micron. "
       + "No new lot was found for it."
-  expect worded(:upsets_nearest_lot(1, 0, "3")).contains("bale 3 would be more than 1 from")
+  expect worded(:upsets_nearest_lot(2, 0, "3")).contains("bale 3 would be more than 1 from")
   expect worded(:no_lot_found).starts_with("A lot needs 4 bales, and no such group")
 }
 
@@ -71,15 +69,15 @@ test "a reason names the right tests, and the right kind of bale" {
   var limits = micron_limits(3, 6)
   limits.tests.push(LabTest { name: "strength", tolerance: 4.5 })
   declared = Bale { ..bale(0, declared: "twine"), results: [18, 40] }
-  expect reason_text(:untested([0, 1]), declared, Numbering {}, limits)
+  expect reason_text(:untested([0, 1]), declared, limits)
     == "It has no result for micron, strength."
-  expect reason_text(:too_few_near(1, 2), declared, Numbering {}, limits)
+  expect reason_text(:too_few_near(1, 2), declared, limits)
     == "Its strength of 40 is too far from its brand's other declared and fully tested bales. "
       + "A lot needs 3 bales, and only 1 is near enough to join it."
-  expect reason_text(:upsets_nearest_lot(0, 1, "3"), declared, Numbering {}, limits)
+  expect reason_text(:upsets_nearest_lot(1, 1, "3"), declared, limits)
     == "If it joined lot 1, the nearest, bale 3 would be more than 4.5 from the average strength. "
       + "No new lot was found for it."
-  expect reason_text(:no_lot_found, declared, Numbering {}, limits)
+  expect reason_text(:no_lot_found, declared, limits)
     == "A lot needs 3 bales, and no such group of its brand's declared bales was found with every "
       + "bale within tolerance of the average."
 }
@@ -132,13 +130,12 @@ test "a number is printed exactly" (units: Int) {
 }
 
 test "a reason names a lot by its number" {
-  numbering = Numbering.of([4, 1000], 2001, 2)
   reasons: List<Reason> = [
-    :nearest_lot_is_published(1),
-    :nearest_lot_is_full(0),
-    :upsets_nearest_lot(3, 0, "1"),
+    :nearest_lot_is_published(1000),
+    :nearest_lot_is_full(4),
+    :upsets_nearest_lot(2002, 0, "1"),
   ]
-  expect reasons.map(reason => reason_text(reason, bale(22), numbering, micron_limits(4, 6))) == [
+  expect reasons.map(reason => reason_text(reason, bale(22), micron_limits(4, 6))) == [
     "It suits lot 1000, but that's published, and no new lot was found for it.",
     "It suits lot 4, but that's full, and no new lot was found for it.",
     "If it joined lot 2002, the nearest, it would be more than 1 from the average micron. "

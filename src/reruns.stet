@@ -1,20 +1,26 @@
 // Catalogs a sale that has been published before. A published lot is kept whole or withdrawn whole,
 // and its number is never given to other bales.
-import ./catalog { Catalog, Numbering }
+import ./catalog { Catalog }
 import ./grouping { group_bales }
 import ./lots { Lot, is_valid_lot }
+import ./lotting { Lotting }
+import ./numbering { NumberedLot, check_numbers, number_lots }
 import ./withdrawals { Withdrawal, fault_of }
 import ./wool { Bale, Limits, LotNumber, max_lot_number, published_lots_have_one_brand }
-
-pub data NumberTaken { first_new: Int, number: LotNumber }
 
 // The bales that the file gives a number to, in the file's order.
 spec fn published_as(number: Int, bales: [Bale]) -> [Bale] {
   bales.filter(bale => bale.published_lot is some(lot) and lot == number)
 }
 
-spec fn is_in_any(numbers: [LotNumber], bale: Bale) -> Bool {
-  bale.published_lot is some(number) and numbers.has(number)
+spec fn is_in_any(kept: [NumberedLot], bale: Bale) -> Bool {
+  bale.published_lot is some(number) and any entry in kept { entry.number == number }
+}
+
+spec fn have_rising_numbers(entries: [NumberedLot]) -> Bool {
+  every at, entry in entries {
+    every earlier in 0..at { entries[earlier].number < entry.number }
+  }
 }
 
 // Whether the file has this lot, and it really does break the rule that it's said to.
@@ -26,30 +32,29 @@ spec fn is_justified(withdrawal: Withdrawal, bales: [Bale], limits: Limits) -> B
     and withdrawal.fault.is_true_of(group, limits)
 }
 
-// The published lots, in order of number. `numbers` are those of the kept ones.
-data Review {
-  kept: List<Lot> = [],
-  numbers: List<LotNumber> = [],
-  withdrawn: List<Withdrawal> = [],
-}
+// The published lots, in order of number.
+data Review { kept: List<NumberedLot> = [], withdrawn: List<Withdrawal> = [] }
 
 spec fn Review.is_true_of(self, bales: [Bale], limits: Limits) -> Bool {
-  @kept.size == @numbers.size
-    and (every index, lot in @kept {
-      lot.meets(limits) and lot.bales == published_as(@numbers[index], bales)
-    })
-    and (every index in 1..@numbers.size { @numbers[index - 1] < @numbers[index] })
+  (every entry in @kept {
+    entry.is_kept
+      and 1 <= entry.number <= max_lot_number
+      and entry.lot.meets(limits)
+      and entry.lot.bales == published_as(entry.number, bales)
+  })
+    and have_rising_numbers(@kept)
     and every withdrawal in @withdrawn { is_justified(withdrawal, bales, limits) }
 }
 
 spec fn Review.covers(self, number: LotNumber) -> Bool {
-  @numbers.has(number) or any withdrawal in @withdrawn { withdrawal.number == number }
+  (any entry in @kept { entry.number == number })
+    or any withdrawal in @withdrawn { withdrawal.number == number }
 }
 
 spec fn Review.holds_kept_bales(self, bales: [Bale]) -> Bool {
   every bale: Bale {
-    @kept.sum(lot => lot.bales.count_of(bale))
-      == if is_in_any(@numbers, bale) { bales.count_of(bale) } else { 0 }
+    @kept.sum(entry => entry.lot.bales.count_of(bale))
+      == if is_in_any(@kept, bale) { bales.count_of(bale) } else { 0 }
   }
 }
 
@@ -84,13 +89,14 @@ fn review_lots(bales: [Bale], limits: Limits) -> Review {
 
     // Each number so far has been kept or withdrawn, and no later one has been kept.
     invariant every done in numbers[..at] { review.covers(done) }
-    invariant every kept in review.numbers { numbers[..at].has(kept) }
+    invariant every entry in review.kept {
+      any done in numbers[..at] { entry.number == done }
+    }
 
     group = groups.get(number) else panic("some bale has each of the numbers")
     prove group == published_as(number, bales)
     if Lot.of(group, limits) is some(lot) {
-      review.kept.push(lot)
-      review.numbers.push(number)
+      review.kept.push(NumberedLot { number, is_kept: true, lot })
     } else {
       review.withdrawn.push(Withdrawal {
         number,
@@ -103,14 +109,13 @@ fn review_lots(bales: [Bale], limits: Limits) -> Review {
   review
 }
 
-fn bales_outside(numbers: [LotNumber], bales: [Bale]) -> List<Bale> {
-  claim result == bales.filter(bale => not is_in_any(numbers, bale))
+fn bales_outside(kept: [NumberedLot], bales: [Bale]) -> List<Bale> {
+  claim result == bales.filter(bale => not is_in_any(kept, bale))
 
-  kept = Set.of(numbers)
-  bales.filter(bale => not (bale.published_lot is some(number) and kept.has(number)))
+  numbers = Set.of(kept.map(entry => entry.number))
+  bales.filter(bale => not (bale.published_lot is some(number) and numbers.has(number)))
 }
 
-// The new lots are numbered from `first_lot`, or else from one above the highest published number.
 pub fn rebuild_catalog(bales: [Bale], limits: Limits, first_lot: LotNumber? = none) -> Catalog {
   proved require published_lots_have_one_brand(bales)
   claim if succeeds { result.is_finished(limits) }
@@ -120,9 +125,9 @@ pub fn rebuild_catalog(bales: [Bale], limits: Limits, first_lot: LotNumber? = no
 
   // A published number is never given to other bales, or to only some of its own.
   claim if succeeds {
-    every index, lot in result.lots {
-      published = published_as(result.numbering.number_of(index), bales)
-      if result.numbering.is_kept(index) { lot.bales == published } else { published.size == 0 }
+    every entry in result.entries {
+      published = published_as(entry.number, bales)
+      if entry.is_kept { entry.lot.bales == published } else { published.size == 0 }
     }
   }
 
@@ -130,20 +135,10 @@ pub fn rebuild_catalog(bales: [Bale], limits: Limits, first_lot: LotNumber? = no
   claim if succeeds {
     every bale in bales {
       if bale.published_lot is some(number) {
-        result.numbering.kept.has(number)
+        (any entry in result.entries { entry.is_kept and entry.number == number })
           or any withdrawal in result.withdrawn { withdrawal.number == number }
       }
     }
-  }
-
-  // Each kept number is on one of the lots.
-  claim if succeeds {
-    numbering = result.numbering
-    numbering.kept.size + numbering.new_count == result.lots.size
-      and every at, number in numbering.kept {
-        index = if at < numbering.new_at { at } else { at + numbering.new_count }
-        numbering.is_kept(index) and numbering.number_of(index) == number
-      }
   }
 
   claim if succeeds {
@@ -152,55 +147,44 @@ pub fn rebuild_catalog(bales: [Bale], limits: Limits, first_lot: LotNumber? = no
 
   // The numbers rise, so no two lots share one. They can all be read back from a saved file.
   claim if succeeds {
-    every index in 0..result.lots.size {
-      number = result.numbering.number_of(index)
-      1 <= number <= max_lot_number
-        and (index == 0 or result.numbering.number_of(index - 1) < number)
-    }
+    have_rising_numbers(result.entries)
+      and every entry in result.entries { 1 <= entry.number <= max_lot_number }
   }
 
-  // The first lot has no say in which lots are kept, which are made, or what's left over.
+  // The first lot has no say in which lots are kept, which are made, or what's left over. It only
+  // goes to `number_lots`, which numbers the new lots from it with no gap.
   claim if succeeds {
     review = review_lots(bales, limits)
-    rest = group_bales(bales_outside(review.numbers, bales), limits)
-    at = result.numbering.new_at
-    result.lots == review.kept[..at] + rest.lots + review.kept[at..]
+    rest = group_bales(bales_outside(review.kept, bales), limits)
+    numbered = number_lots(rest.lots, first_lot, bales.filter_map(bale => bale.published_lot))
+    is_permutation(result.entries, review.kept + numbered)
       and result.leftovers == rest.leftovers
       and result.withdrawn == review.withdrawn
-      and result.numbering.new_count == rest.lots.size
-  }
-
-  // The new lots are numbered from it, with no gap.
-  claim if succeeds and first_lot is some(first) {
-    every nth in 0..result.numbering.new_count {
-      result.numbering.number_of(result.numbering.new_at + nth) == first + nth
-    }
   }
 
   // It's refused only if one of those numbers is too high or is in the file.
   claim if fails and first_lot is some(first) {
-    rest = group_bales(bales_outside(review_lots(bales, limits).numbers, bales), limits)
+    rest = group_bales(bales_outside(review_lots(bales, limits).kept, bales), limits)
     last = first + rest.lots.size - 1
     last > max_lot_number or any bale in bales {
       bale.published_lot is some(number) and first <= number <= last
     }
   }
 
-  Review { kept, numbers, withdrawn } = take review_lots(bales, limits)
-  fresh = group_bales(bales_outside(numbers, bales), limits)
-  in_file = bales.filter_map(bale => bale.published_lot)
-  first_new = if first_lot is some(first) { first } else { (in_file.max() else 0) + 1 }
-  numbering = Numbering.of(numbers, first_new, fresh.lots.size)
-  taken = in_file.filter(number => first_new <= number < first_new + fresh.lots.size)
-  if taken.min() is some(number) { fail NumberTaken { first_new, number } }
+  Review { kept, withdrawn } = take review_lots(bales, limits)
+  Lotting { lots, leftovers } = take group_bales(bales_outside(kept, bales), limits)
+  published = bales.filter_map(bale => bale.published_lot)
+  new_lots = number_lots(lots, first_lot, published)
+  check_numbers(new_lots, published)
 
-  var kept_before = kept
-  kept_after = kept_before.split_off(numbering.new_at)
-  Catalog {
-    lots: kept_before + fresh.lots + kept_after,
-    leftovers: fresh.leftovers,
-    numbering,
-    withdrawn,
-    is_rerun: true,
+  // Each bale is in a kept lot, a new lot or the leftovers, and sorting won't change that.
+  prove every bale: Bale {
+    (kept + new_lots).sum(entry => entry.lot.bales.count_of(bale)) + leftovers.count_of(bale)
+      == bales.count_of(bale)
   }
+
+  var entries = kept
+  entries.append(new_lots)
+  entries.sort_by_int(entry => entry.number)
+  Catalog { entries, leftovers, withdrawn, is_rerun: true }
 }

@@ -1,5 +1,5 @@
 import random
-import ./catalog { OutOfNumbers }
+import ./numbering { NumberTaken, OutOfNumbers }
 import ./samples { SampleLimits, bale, drawn_rerun, micron_limits }
 import ./wool { Amount, Reading }
 
@@ -12,10 +12,7 @@ fn ids(bales: [Bale]) -> Text { bales.map(member => member.id).join("") }
 // Shows each lot's number and ids, and then the leftovers', as in "2:ab 8:cd / e".
 fn relotted(bales: [Bale], first_lot: LotNumber? = none) -> Text {
   catalog = rebuild_catalog(bales, micron_limits(2, 4), first_lot)
-  shown = List.filled_by(catalog.lots.size, index => {
-    "{catalog.numbering.number_of(index)}:{ids(catalog.lots[index].bales)}"
-  })
-
+  shown = catalog.entries.map(entry => "{entry.number}:{ids(entry.lot.bales)}")
   "{shown.join(" ")} / {ids(catalog.leftovers)}".trim()
 }
 
@@ -39,6 +36,23 @@ test "a new lot may have the last number, but none beyond it" {
     first_new: 999_999_999,
     new_lots: 2,
   }
+}
+
+// Shows the numbers of two new lots and the kept lots 4 and 9, which are in brackets.
+fn numbered_from(first_lot: LotNumber) -> Text {
+  lots: List<LotNumber?> = [4, 9, none, none]
+  bales = lots.map(lot => in_lot(lot, 18, "a"))
+  rebuild_catalog(bales, micron_limits(1, 1), first_lot).entries
+    .map(entry => if entry.is_kept { "[{entry.number}]" } else { "{entry.number}" })
+    .join(" ")
+}
+
+test "new lots may come before, between or after the kept ones" {
+  expect numbered_from(2) == "2 3 [4] [9]"
+  expect numbered_from(5) == "[4] 5 6 [9]"
+  expect numbered_from(10) == "[4] [9] 10 11"
+  expect numbered_from(999_999_998) == "[4] [9] 999999998 999999999"
+  expect numbered_from(999_999_999) fails OutOfNumbers { first_new: 999_999_999, new_lots: 2 }
 }
 
 // Lot 5 is kept, lot 9 is withdrawn, and there are two new lots.
@@ -104,10 +118,8 @@ test "a rerun agrees with a plain reading of the rules" (seed: u32, sample_limit
   }
 
   catalog = rebuild_catalog(bales, limits, first_lot)
-  expect expected.sorted_by(lot => lot.0) == List.filled_by(catalog.lots.size, index => {
-    (catalog.numbering.number_of(index), catalog.lots[index].bales)
-  })
-
+  expect expected.sorted_by(lot => lot.0)
+    == catalog.entries.map(entry => (entry.number, entry.lot.bales))
   expect catalog.leftovers == fresh.leftovers
   expect catalog.withdrawn.map(withdrawal => Int(withdrawal.number)) == withdrawn
 }
@@ -137,12 +149,11 @@ test "over many runs, no bale is in two published lots and no number is used twi
     }
 
     var printed = Map<Int, Text>()
-    for index, lot in catalog.lots {
-      number = catalog.numbering.number_of(index)
-      printed[number] = ids(lot.bales)
-      if not ever_published.has(number) {
-        ever_published.push(number)
-        on_offer[number] = ids(lot.bales)
+    for entry in catalog.entries {
+      printed[entry.number] = ids(entry.lot.bales)
+      if not ever_published.has(entry.number) {
+        ever_published.push(entry.number)
+        on_offer[entry.number] = ids(entry.lot.bales)
       }
     }
 

@@ -13,15 +13,20 @@ spec fn holds_pool(lot: Lot, pool: Pool) -> Bool {
   lot.bales.size > 0 and is_in_pool(lot.bales[0], pool)
 }
 
-spec fn Peers.are_of(self, pool: Pool, bales: [Bale], sold: [Lot], limits: Limits) -> Bool {
+spec fn Peers.are_of(self, pool: Pool, bales: [Bale], sold: [NumberedLot], limits: Limits) -> Bool {
   @bales == tested_in(pool, bales, limits)
-    and (every index in @lots { 0 <= index < sold.size and holds_pool(sold[index], pool) })
-    and every index, lot in sold {
-      if holds_pool(lot, pool) { @lots.has(index) }
+    and (every index in @lots { 0 <= index < sold.size and holds_pool(sold[index].lot, pool) })
+    and every index, entry in sold {
+      if holds_pool(entry.lot, pool) { @lots.has(index) }
     }
 }
 
-spec fn are_peers(pools: Map<Pool, Peers>, bales: [Bale], sold: [Lot], limits: Limits) -> Bool {
+spec fn are_peers(
+  pools: Map<Pool, Peers>,
+  bales: [Bale],
+  sold: [NumberedLot],
+  limits: Limits,
+) -> Bool {
   every pool: Pool {
     (pools.get(pool) else Peers {}).are_of(pool, bales, sold, limits)
   }
