@@ -190,7 +190,7 @@ fn read_published_lot(row: Row, lot_column: LotColumn) -> LotNumber? {
 fn read_bale(row: Row, tests: [LabTest], lot_column: LotColumn) -> Bale {
   if row.cells.size != row.headings.size { fail Problem.not_csv(:wrong_cell_count) }
   for at, text in row.cells {
-    // A stray quote would otherwise swallow the bales on the lines below it.
+    // An unclosed quote would otherwise swallow the bales on the lines below it.
     if text.has('\n') or text.has('\r') { fail Problem.line_break_in_cell }
     if row.headings[at].is_empty() and not looks_blank(text) { fail Problem.cell_without_heading }
   }

@@ -176,7 +176,7 @@ test "a row that's cut short is refused" {
   }
 }
 
-test "a stray quote or comma can't swallow a bale or a declaration" {
+test "an unclosed quote or an extra comma can't swallow a bale or a declaration" {
   expect read_text(
     "{header}1,A,100,18,{each("", " ")}\"twine\n2,A,100,18,wire 6\"\n"
   ) fails InvalidFile { line: 2, problem: :line_break_in_cell }

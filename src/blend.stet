@@ -133,8 +133,8 @@ pub fn Blend.surely_needs(self, bale: Bale) -> Bool {
   false
 }
 
-// Two results that are more than twice the tolerance apart can't both be near any average. So if
-// this is false, it stays false whatever else is added.
+// Two results that are more than twice the tolerance apart can't both be within tolerance of any
+// average. So if this is false, it stays false whatever else is added.
 pub fn Blend.can_reach(self, bale: Bale) -> Bool {
   for test, spread in @spreads {
     wider = spread.including(bale, test)

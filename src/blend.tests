@@ -8,10 +8,10 @@ fn blend_of(bales: [Bale], limits: Limits) -> Blend {
 }
 
 test "a group is given up on once its candidates can't pull the average back" {
-  stray: Reading = each(16, 20)
-  blend = blend_of([bale(18), bale(18), bale(stray)], micron_limits(1, 9))
-  expect blend.could_recover([0, 1], [bale(18), bale(stray)])
-  expect not blend.could_recover([0, 1], [bale(18), bale(stray, weight: 99.999)])
+  outlier: Reading = each(16, 20)
+  blend = blend_of([bale(18), bale(18), bale(outlier)], micron_limits(1, 9))
+  expect blend.could_recover([0, 1], [bale(18), bale(outlier)])
+  expect not blend.could_recover([0, 1], [bale(18), bale(outlier, weight: 99.999)])
 }
 
 test "a group that became a lot was never beyond recovery" (

@@ -85,7 +85,7 @@ fn Average.of(bales: [Bale], test: Int) -> Average {
   Average { weighted_sum, weight }
 }
 
-fn Average.is_near(self, reading: Reading, tolerance: Tolerance) -> Bool {
+fn Average.is_within_tolerance_of(self, reading: Reading, tolerance: Tolerance) -> Bool {
   (reading.units - tolerance.units) * @weight
     <= @weighted_sum
     <= (reading.units + tolerance.units) * @weight
@@ -112,7 +112,7 @@ pub fn find_outlier(bales: [Bale], test: Int, tolerance: Tolerance) -> Int? {
 
   proof totals_are_bounded(bales, test)
   average = Average.of(bales, test)
-  bales.find_where(bale => not average.is_near(bale.reading(test), tolerance))
+  bales.find_where(bale => not average.is_within_tolerance_of(bale.reading(test), tolerance))
 }
 
 // This is |result - average|, multiplied by the total weight.

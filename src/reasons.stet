@@ -8,7 +8,7 @@ import ./lots {
   share_pool, weight_of,
 }
 import ./numbering { NumberedLot }
-import ./strays { are_near, are_near_on_all_tests, is_near }
+import ./strays { are_near, are_near_on_all_tests, is_near, near_count_if_stray }
 import ./wool { Bale, Limits, Pool }
 
 // A test is given by its index, and a lot by its number. A count of bales includes the leftover
@@ -176,14 +176,13 @@ fn why_no_lot_is_possible(bale: Bale, peers: [Bale], limits: Limits) -> Reason? 
   if not missing.is_empty() { return :untested(missing) }
   if peers.size < limits.min_bales { return :too_few_bales(peers.size) }
 
-  tests = List.filled_by(limits.tests.size, test => test)
-  for test in tests {
+  // If one test is enough to make it a stray, that test is named.
+  for test in 0..limits.tests.size {
     count = peers.count(peer => is_near(bale, peer, test, limits))
     if count < limits.min_bales { return :too_few_near(test, count) }
   }
 
-  count = peers.count(peer => tests.all(test => is_near(bale, peer, test, limits)))
-  if count < limits.min_bales { :too_few_near_on_all_tests(count) } else { none }
+  :too_few_near_on_all_tests(try near_count_if_stray(bale, peers, limits))
 }
 
 // How many tolerances the bale is from the lot's average, on the test where it's furthest. A gap on

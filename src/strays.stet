@@ -1,5 +1,6 @@
-// Which bales are too far from the others to be in any lot.
-import ./lots { result_of }
+// Which bales are too far from the others to be in any lot. Two bales are near on a test if they're
+// no more than twice its tolerance apart.
+import ./lots { has_every_result, result_of }
 import ./wool { Bale, Limits }
 
 pub spec fn are_near(a: Bale, b: Bale, test: Int, limits: Limits) -> Bool {
@@ -24,8 +25,16 @@ pub fn is_near(a: Bale, b: Bale, test: Int, limits: Limits) -> Bool {
   (a.reading(test).units - b.reading(test).units).abs() <= 2 * limits.tests[test].tolerance.units
 }
 
-fn has_enough_near(bale: Bale, peers: [Bale], limits: Limits) -> Bool {
-  claim result == not is_stray(bale, peers, limits)
+// For a stray, returns how many of its peers are near it on every test. For any other bale it
+// returns none, as soon as it has found enough.
+pub fn near_count_if_stray(bale: Bale, peers: [Bale], limits: Limits) -> Int? {
+  proved require has_every_result(bale, limits)
+  proved require every peer in peers { has_every_result(peer, limits) }
+  claim never panics
+  claim (result is not none) == is_stray(bale, peers, limits)
+  claim if result is some(count) {
+    count == peers.count(peer => are_near_on_all_tests(bale, peer, limits))
+  }
 
   tests = List.filled_by(limits.tests.size, test => test)
   var count = 0
@@ -34,10 +43,10 @@ fn has_enough_near(bale: Bale, peers: [Bale], limits: Limits) -> Bool {
     invariant count == peers[..at].count(done => are_near_on_all_tests(bale, done, limits))
 
     if tests.all(test => is_near(bale, peer, test, limits)) { count += 1 }
-    if count == limits.min_bales { return true }
+    if count == limits.min_bales { return none }
   }
 
-  false
+  count
 }
 
 // Whether these include the positions of all the bales that aren't strays.
@@ -49,6 +58,7 @@ pub spec fn omits_only_strays(positions: [Size], bales: [Bale], limits: Limits) 
 
 // Returns none as soon as there are more than `most`, so that a large pool costs little.
 pub fn all_but_strays(bales: [Bale], limits: Limits, most: Size) -> List<Size>? {
+  proved require every bale in bales { has_every_result(bale, limits) }
   claim (result is none) == (bales.count(bale => not is_stray(bale, bales, limits)) > most)
   claim if result is some(found) {
     found.size <= most and omits_only_strays(found, bales, limits)
@@ -63,7 +73,7 @@ pub fn all_but_strays(bales: [Bale], limits: Limits, most: Size) -> List<Size>? 
     invariant found.size == bales[..at].count(done => not is_stray(done, bales, limits)) <= most
     invariant (every done in found { done < at }) and found.all_distinct(done => done)
 
-    if has_enough_near(bale, bales, limits) { found.push(at) }
+    if near_count_if_stray(bale, bales, limits) is none { found.push(at) }
     if found.size > most { return none }
   }
 

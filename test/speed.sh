@@ -3,7 +3,7 @@
 set -eu
 
 # Prints a clip of $1 bales, whose results have a standard deviation of $2 tolerances. The first ten
-# are strays, which are near the others on micron but too far to be averaged with many of them.
+# are odd ones, which are near the others on micron but too far to be averaged with many of them.
 clip() {
   awk -v count="$1" -v spread="$2" '
     function drawn(mean, tolerance) {
@@ -29,7 +29,7 @@ expect_quick() {
   ) || { echo "lots of $1 to $2 bales failed, or took over 30 s"; exit 1; }
 }
 
-# A few strays in an even clip, when the clerk sets no real maximum.
+# A few odd bales in an even clip, when the clerk sets no real maximum.
 clip 5000 0.05 > clip.csv
 expect_quick 30 9999
 grep -q '^5,000 bales: 4,990 in 1 lot, 10 left over$' catalog
