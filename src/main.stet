@@ -3,8 +3,12 @@ import cli
 import io
 import system
 import unicode
-import ./bale_file { LotColumn, column_key, fixed_columns, lot_heading, read_lot_number }
 import ./catalog { Catalog, build_catalog }
+import ./file/cells { read_lot_number }
+import ./file/headings { LotColumn, fixed_columns, lot_heading }
+import ./file/reading { read_bales }
+import ./file/saving { with_lots }
+import ./file/spelling { column_key }
 import ./grouping
 import ./numbering { NumberTaken, OutOfNumbers }
 import ./report
@@ -150,7 +154,7 @@ fn run(options: Options) {
   // What's printed is the catalog of the bales that were read, for the clerk's limits.
   claim if succeeds {
     any read_limits(_) returned limits {
-      any bale_file.read_bales(_, tests, _, _) returned bales {
+      any read_bales(_, tests, _, _) returned bales {
         sale = catalog_of(bales, limits, options.keep, read_first_lot(options))
         tests == limits.tests and io.printed() == report.catalog_text(sale, limits).bytes
       }
@@ -170,7 +174,7 @@ fn run(options: Options) {
 
   text = input.utf8()
     else fail Failure { exit_code: 1, message: "the file isn't UTF-8. Save it as \"CSV UTF-8\"" }
-  bales = bale_file.read_bales(text, limits.tests, options.ignored, options.lot_column()) catch e {
+  bales = read_bales(text, limits.tests, options.ignored, options.lot_column()) catch e {
     fail Failure { exit_code: 1, message: "line {e.line}: {e.problem.message()}" }
   }
 
@@ -178,7 +182,7 @@ fn run(options: Options) {
   output = {
     sale = catalog_of(bales, limits, options.keep, first_lot)
     if options.save is some(file) {
-      saved = bale_file.with_lots(text, sale.lot_numbers(bales))
+      saved = with_lots(text, sale.lot_numbers(bales))
       io.save_new(file.path(), saved) catch e { fail save_failure(e) }
     }
 

@@ -1,9 +1,11 @@
 import random
-import ./samples { Sample, Slack, Step, bale, bales_from, micron_limits }
+import unicode
+import ../samples { Sample, Slack, Step, bale, bales_from, micron_limits }
+import ./saving { with_lots }
 
-const header = "bale,brand,weight,micron,declarations\n"
+pub const header = "bale,brand,weight,micron,declarations\n"
 
-fn read_text(text: Str, lot_column: LotColumn = :ordinary) -> List<Bale> {
+pub fn read_text(text: Str, lot_column: LotColumn = :ordinary) -> List<Bale> {
   read_bales(text, micron_limits(1, 1).tests, ["Shed"], lot_column)
 }
 
@@ -201,9 +203,9 @@ test "bales that are written out read back the same" (samples: List<Sample>) {
 }
 
 // How one row is written. It has a blank row of `blank_cells` above it, if that's given.
-data Layout { blank_cells: Step?, is_quoted: Bool, spaces_before: Slack, spaces_after: Slack }
+pub data Layout { blank_cells: Step?, is_quoted: Bool, spaces_before: Slack, spaces_after: Slack }
 
-fn laid_out(row: Str, layout: Layout) -> Text {
+pub fn laid_out(row: Str, layout: Layout) -> Text {
   quote = if layout.is_quoted { "\"" } else { "" }
   written = row.split(',').map(text => {
     " ".repeat(layout.spaces_before) + "{quote}{text}{quote}" + " ".repeat(layout.spaces_after)
@@ -327,46 +329,4 @@ test "an unexplained lot column gets a warning, however it's headed and whatever
   expect refusal("{heading},lots,{header}") == warning
   expect refusal("lots,{heading},{header}")
     == `1: the column "lots" needs either a --tolerance or an --ignore`
-}
-
-test "a saved file gains a first column and loses its blank rows, and keeps all other text" {
-  text = ",,\nBale, Brand ,weight,micron,shed,declarations,\n"
-    + "007,MA\u{304}ORI,100.0, 18.20, \"bay 2, east\" ,\"6\"\" wire;;\",\n"
-    + "\n \u{200b},,\n"
-    + "2,\"A\",100,,=1+1,, "
-  expect with_lots(text, [1000, none])
-    == "lot,Bale, Brand ,weight,micron,shed,declarations,\n"
-      + "1000,007,MA\u{304}ORI,100.0, 18.20,\"bay 2, east\",\"6\"\" wire;;\",\n"
-      + ",2,A,100,,=1+1,, \n"
-  expect with_lots(header, []) == "lot,{header}"
-}
-
-test "a lot column that's already there keeps its place and its heading" {
-  expect with_lots("bale, LOT,brand\n1,007,A\n2,3,A\n3,,A\n", [7, none, 8])
-    == "bale, LOT,brand\n1,7,A\n2,,A\n3,8,A\n"
-}
-
-test "a saved file keeps a spreadsheet's byte-order mark and line endings" {
-  expect with_lots("\u{feff}bale,brand\r\n1,A\r\n", [1]) == "\u{feff}lot,bale,brand\r\n1,1,A\r\n"
-}
-
-test "a saved file reads back as the same bales, with their lots" (
-  layouts: [Layout; 3],
-  lots: [LotNumber?; 2],
-  note: Text,
-) {
-  one_line = note.replace("\n", "").replace("\r", "").replace("\"", "\"\"")
-  var text = ""
-  for at, row in [header.trim(), "1,A,100,18,twine", "2,A,100,,"] {
-    if layouts[at].blank_cells is some(count) { text.add(laid_out(",".repeat(count), layouts[at])) }
-    text.add(if at == 0 { "shed," } else { "\"{one_line}\"," })
-    text.add(laid_out(row, layouts[at]))
-  }
-
-  saved = with_lots(text, lots.map(lot => lot.map(number => Int(number))))
-  expect read_text(saved, :published) == [
-    Bale { ..bale(18, declared: "twine"), published_lot: lots[0] },
-    Bale { ..bale(none, id: "2"), published_lot: lots[1] },
-  ]
-  expect csv.rows(saved, ',')[2][1] == note.replace("\n", "").replace("\r", "")
 }
