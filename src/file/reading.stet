@@ -3,19 +3,11 @@
 import csv
 import ../wool { Bale, LabTest, LotNumber, published_lots_have_one_brand }
 import ./cells { Row, read_bale }
+import ./clashes { Register, has_no_clash }
 import ./headings { LotColumn, check_headings }
 import ./problems { InvalidFile, Mention, Problem }
 import ./rows { next_row, strict_csv }
 import ./spelling { bale_key, column_key, farm_key }
-
-// Whether no bale is here twice, and each farm's brand is written one way.
-spec fn has_no_clash(bales: [Bale]) -> Bool {
-  bales.all_distinct(bale => bale_key(bale)) and every a in bales {
-    every b in bales {
-      if farm_key(a) == farm_key(b) { a.brand == b.brand }
-    }
-  }
-}
 
 fn read_rows(
   edit reader: csv.Reader,
@@ -35,36 +27,14 @@ fn read_rows(
 
   check_headings(headings, tests, ignored, lot_column)
 
-  var bales = List<Bale>(), brands = Map<Text, Mention>(), ids = Map<(Text, Text), Mention>()
-  var lot_brands = Map<LotNumber, Mention>()
+  var register = Register.new()
   while next_row(edit reader) {
-    invariant has_no_clash(bales) and every earlier in bales {
-      ids.has(bale_key(earlier))
-        and brands.get(farm_key(earlier)) is some(first)
-        and first.spelling == earlier.brand
-    }
+    invariant register.is_sound()
 
-    invariant every earlier in bales {
-      if earlier.published_lot is some(lot) {
-        lot_brands.get(lot) is some(first) and first.spelling == earlier.brand
-      }
-    }
-
-    bale = read_bale(Row { headings, cells: reader.row }, tests, lot_column)
-    key = bale_key(bale)
-    brand = brands.get_or_insert(key.0, Mention { line: reader.line, spelling: bale.brand })
-    if brand.spelling != bale.brand { fail Problem.respelled_brand(bale.brand, brand) }
-    if ids.get(key) is some(first) { fail Problem.repeated_bale(bale.brand, bale.id, first) }
-    ids[key] = Mention { line: reader.line, spelling: bale.id }
-    if bale.published_lot is some(lot) {
-      owner = lot_brands.get_or_insert(lot, Mention { line: reader.line, spelling: bale.brand })
-      if owner.spelling != bale.brand { fail Problem.lot_of_other_brand(lot, owner) }
-    }
-
-    bales.push(bale)
+    register.add(read_bale(Row { headings, cells: reader.row }, tests, lot_column), reader.line)
   }
 
-  bales
+  register.into_bales()
 }
 
 // Each bale's results are in the order of `tests`. `ignored` names the columns to pass over.

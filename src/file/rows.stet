@@ -1,5 +1,4 @@
-// Finds a file's rows. Reading and saving share this, so that they agree on which row is which
-// bale.
+// Finds a file's rows. Reading and saving share this, so they agree on which row is which bale.
 import csv
 import ./spelling { looks_blank }
 
