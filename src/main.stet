@@ -41,7 +41,7 @@ Options is cli.Cli {
 }
 
 fn Options.lot_column(self) -> LotColumn {
-  if @keep { :published } else if @save is not none { :blank } else { :ordinary }
+  if @keep { :published } else if @save is not none { :absent_or_empty } else { :ordinary }
 }
 
 data Failure { exit_code: u8, message: Text }

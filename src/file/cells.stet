@@ -14,7 +14,7 @@ fn Row.cell(self, column: Str) -> Text {
 
 fn Row.required_cell(self, column: Str) -> Text {
   text = @cell(column)
-  if text.is_empty() { fail Problem.blank(column) }
+  if text.is_empty() { fail Problem.blank_cell(column) }
   text
 }
 
@@ -58,7 +58,7 @@ fn read_published_lot(row: Row, lot_column: LotColumn) -> LotNumber? {
   if not has_lots(row.headings, lot_column) { return none }
   text = row.cell(lot_heading)
   if text.is_empty() { return none }
-  if lot_column is :blank { fail Problem.unkept_lot(text) }
+  if lot_column is :absent_or_empty { fail Problem.unkept_lot(text) }
   number = read_lot_number(text) else fail Problem.bad_lot(text)
   number
 }

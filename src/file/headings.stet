@@ -8,16 +8,16 @@ pub const fixed_columns: List<Text> = ["bale", "brand", "weight", "declarations"
 
 pub const lot_heading = "lot"
 
-// What a column with that heading is for.
+// What this run expects of a column with that heading.
 pub type LotColumn =
-  | ordinary   // It's a test or is ignored, like any other.
-  | blank      // It may be there, but has no numbers yet, since new ones would replace them.
-  | published  // It has to be there, and gives each bale's published lot.
+  | ordinary         // It's a test or is ignored, like any other.
+  | absent_or_empty  // The run will save new numbers there, so there mustn't be any to replace.
+  | published        // It has to be there, and gives each bale's published lot.
 
 pub fn has_lots(headings: [Text], lot_column: LotColumn) -> Bool {
   match lot_column {
     :ordinary => false
-    :blank => headings.has(lot_heading)
+    :absent_or_empty => headings.has(lot_heading)
     :published => true
   }
 }

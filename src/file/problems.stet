@@ -11,7 +11,7 @@ pub type Problem =
   | unexplained_lot_column
   | cell_without_heading
   | line_break_in_cell
-  | blank(column: Text)
+  | blank_cell(column: Text)
   | bad_weight(cell: Text)
   | bad_result(test: Text, cell: Text)
   | bad_lot(cell: Text)
@@ -34,7 +34,7 @@ pub fn Problem.message(self) -> Text {
     }
     :cell_without_heading => "there's a value in a column that has no heading"
     :line_break_in_cell => "a cell runs over several lines. Is a closing quote missing?"
-    :blank(column) => "the {column} is blank"
+    :blank_cell(column) => "the {column} is blank"
     :bad_weight(cell) =>
       "the weight \"{cell}\" must be above 0 and at most 1000000, with up to 3 decimals"
     :bad_result(test, cell) =>
