@@ -1,4 +1,4 @@
-import ./samples { bale, micron_limits }
+import ./samples { bale, micron_and_strength_limits, micron_limits }
 import ./wool { LabTest }
 
 fn is_lot(bales: [Bale]) -> Bool { Lot.of(bales, micron_limits(2, 4)) is not none }
@@ -32,8 +32,7 @@ test "a good average doesn't hide a bad bale" {
 }
 
 test "every test counts" {
-  var limits = micron_limits(2, 4)
-  limits.tests.push(LabTest { name: "strength", tolerance: 5 })
+  limits = micron_and_strength_limits(2, 4, strength: 5)
   sound = Bale { ..bale(18), results: [18, 40] }
   expect Lot.of([sound, Bale { ..sound, results: [18, 30] }], limits) is not none
   expect Lot.of([sound, Bale { ..sound, results: [18, 29] }], limits) is none

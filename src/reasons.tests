@@ -1,7 +1,9 @@
 import random
 import ./catalog { build_catalog }
 import ./reruns { rebuild_catalog }
-import ./samples { Sample, SampleLimits, bale, bales_from, drawn_rerun, micron_limits }
+import ./samples {
+  Sample, SampleLimits, bale, bales_from, drawn_rerun, micron_and_strength_limits, micron_limits,
+}
 import ./wool { Amount, LabTest, LotNumber, Reading }
 
 fn reasons_for(bales: [Bale], limits: Limits) -> List<Reason> {
@@ -20,8 +22,7 @@ test "a bale far from the rest names the test" {
 }
 
 test "a bale may be near some on each test, and near none on all of them" {
-  var limits = micron_limits(2, 4)
-  limits.tests.push(LabTest { name: "strength", tolerance: 1 })
+  limits = micron_and_strength_limits(2, 4, strength: 1)
   bales = [
     Bale { ..bale(0), results: [18, 30] },
     Bale { ..bale(0), results: [18, 40] },
@@ -45,8 +46,7 @@ test "the reason names the bale that would be out of tolerance" {
 }
 
 test "a tolerance of 0 doesn't make every lot equally far" {
-  var limits = micron_limits(2, 4, tolerance: 0)
-  limits.tests.push(LabTest { name: "strength", tolerance: 1 })
+  limits = micron_and_strength_limits(2, 4, micron: 0, strength: 1)
   bales = List.filled(2, Bale { ..bale(0), results: [10, 40] })
     + List.filled(2, Bale { ..bale(0), results: [19.9, 11] })
     + [Bale { ..bale(0), results: [20, 10] }, Bale { ..bale(0, weight: 101), results: [20, 12] }]
@@ -178,17 +178,13 @@ test "every reason is true in a rerun" (seed: u32, sample_limits: SampleLimits) 
   expect_true_reasons(rebuild_catalog(moved, limits, 1), moved, limits)
 }
 
-fn published_pair(lot: LotNumber, micron: Reading) -> List<Bale> {
-  List.filled(2, Bale { ..bale(micron), published_lot: lot })
-}
-
 fn rerun_reasons(bales: [Bale], max_bales: Int) -> List<Reason> {
   limits = micron_limits(2, max_bales)
   explain(rebuild_catalog(bales, limits), limits)
 }
 
 test "a kept lot is only called published if it suits the bale and has room" {
-  lot = published_pair(7, 18)
+  lot = List.filled(2, bale(18, lot: 7))
   expect rerun_reasons(lot + [bale(18)], 3) == [:nearest_lot_is_published(7)]
   expect rerun_reasons(lot + [bale(18)], 2) == [:nearest_lot_is_full(7)]
   expect rerun_reasons(lot + [bale(19.9, id: "late")], 3) == [:upsets_nearest_lot(7, 0, "late")]
@@ -196,15 +192,16 @@ test "a kept lot is only called published if it suits the bale and has room" {
 
 test "of equally near lots, the one with the lowest number is named" {
   (first, second) = each((9, 2), (2, 9))
-  bales = published_pair(first, 18) + published_pair(second, 19) + [bale(18.5)]
+  bales =
+    List.filled(2, bale(18, lot: first)) + List.filled(2, bale(19, lot: second)) + [bale(18.5)]
   expect rerun_reasons(bales, 3) == [:nearest_lot_is_published(2)]
 
   // Here the tie is between a kept lot and a new one.
-  expect rerun_reasons(published_pair(9, 18) + List.filled(3, bale(18)), 2)
+  expect rerun_reasons(List.filled(2, bale(18, lot: 9)) + List.filled(3, bale(18)), 2)
     == [:nearest_lot_is_full(9)]
 
   // A new lot with a lower number is named before a kept one.
   limits = micron_limits(2, 2)
-  catalog = rebuild_catalog(published_pair(9, 18) + List.filled(3, bale(18)), limits, 3)
+  catalog = rebuild_catalog(List.filled(2, bale(18, lot: 9)) + List.filled(3, bale(18)), limits, 3)
   expect explain(catalog, limits) == [:nearest_lot_is_full(3)]
 }

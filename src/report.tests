@@ -1,5 +1,7 @@
 import ./catalog { build_catalog }
-import ./samples { Sample, SampleLimits, bale, bales_from, micron_limits }
+import ./samples {
+  Sample, SampleLimits, bale, bales_from, micron_and_strength_limits, micron_limits,
+}
 import ./wool { LabTest }
 
 fn text_for(bales: [Bale], limits: Limits) -> Text {
@@ -66,8 +68,7 @@ test "each reason is put in words" {
 }
 
 test "a reason names the right tests, and the right kind of bale" {
-  var limits = micron_limits(3, 6)
-  limits.tests.push(LabTest { name: "strength", tolerance: 4.5 })
+  limits = micron_and_strength_limits(3, 6, strength: 4.5)
   declared = Bale { ..bale(0, declared: "twine"), results: [18, 40] }
   expect reason_text(:untested([0, 1]), declared, limits)
     == "It has no result for micron, strength."
@@ -83,8 +84,7 @@ test "a reason names the right tests, and the right kind of bale" {
 }
 
 test "a result isn't called far from a bale that has the same one but lacks another" {
-  var limits = micron_limits(2, 4)
-  limits.tests.push(LabTest { name: "strength", tolerance: 4 })
+  limits = micron_and_strength_limits(2, 4, strength: 4)
   bales = [
     Bale { ..bale(0, id: "1"), results: [18, 40] },
     Bale { ..bale(0, id: "2"), results: [18, none] },
@@ -144,8 +144,7 @@ test "a reason names a lot by its number" {
 }
 
 test "each fault of a withdrawn lot is put in words" {
-  var limits = micron_limits(2, 6)
-  limits.tests.push(LabTest { name: "strength", tolerance: 4.5 })
+  limits = micron_and_strength_limits(2, 6, strength: 4.5)
   expect fault_text(:untested("5", [1]), limits) == "Bale 5 has no result for strength."
   expect fault_text(:mixed("5", "6"), limits) == "Bale 5 is declared, and bale 6 isn't."
   expect fault_text(:wrong_size(7), limits) == "It has 7 bales, and a lot needs 2 to 6."

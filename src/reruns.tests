@@ -3,10 +3,6 @@ import ./numbering { NumberTaken, OutOfNumbers }
 import ./samples { SampleLimits, bale, drawn_rerun, micron_limits }
 import ./wool { Amount, Reading }
 
-fn in_lot(lot: LotNumber?, micron: Reading, id: Str) -> Bale {
-  Bale { ..bale(micron, id: id), published_lot: lot }
-}
-
 fn ids(bales: [Bale]) -> Text { bales.map(member => member.id).join("") }
 
 // Shows each lot's number and ids, and then the leftovers', as in "2:ab 8:cd / e".
@@ -17,22 +13,28 @@ fn relotted(bales: [Bale], first_lot: LotNumber? = none) -> Text {
 }
 
 test "a kept lot takes no more bales, and lends none" {
-  lot = [in_lot(7, 18, "a"), in_lot(7, 18, "b"), in_lot(7, 18, "c")]
-  expect relotted(lot + [in_lot(none, 18, "d")]) == "7:abc / d"
+  lot = [bale(18, id: "a", lot: 7), bale(18, id: "b", lot: 7), bale(18, id: "c", lot: 7)]
+  expect relotted(lot + [bale(18, id: "d")]) == "7:abc / d"
 }
 
 test "new lots follow the highest number, even if that's withdrawn" {
-  bales = [in_lot(12, 25, "a"), in_lot(3, 18, "b"), in_lot(none, 25, "c"), in_lot(3, 18, "d")]
+  bales = [
+    bale(25, id: "a", lot: 12),
+    bale(18, id: "b", lot: 3),
+    bale(25, id: "c"),
+    bale(18, id: "d", lot: 3),
+  ]
   expect relotted(bales) == "3:bd 13:ac /"
-  expect relotted([in_lot(none, 18, "a"), in_lot(none, 18, "b")]) == "1:ab /"
+  expect relotted([bale(18, id: "a"), bale(18, id: "b")]) == "1:ab /"
   expect relotted([]) == "/"
 }
 
 test "a new lot may have the last number, but none beyond it" {
-  bales = [in_lot(999_999_998, 18, "a"), in_lot(none, 18, "b")]
+  bales = [bale(18, id: "a", lot: 999_999_998), bale(18, id: "b")]
   expect relotted(bales) == "999999999:ab /"
-  expect relotted([in_lot(999_999_999, 18, "a"), in_lot(999_999_999, 18, "b")]) == "999999999:ab /"
-  expect relotted(bales + [in_lot(none, 25, "c"), in_lot(none, 25, "d")]) fails OutOfNumbers {
+  expect relotted([bale(18, id: "a", lot: 999_999_999), bale(18, id: "b", lot: 999_999_999)])
+    == "999999999:ab /"
+  expect relotted(bales + [bale(25, id: "c"), bale(25, id: "d")]) fails OutOfNumbers {
     first_new: 999_999_999,
     new_lots: 2,
   }
@@ -41,7 +43,7 @@ test "a new lot may have the last number, but none beyond it" {
 // Shows the numbers of two new lots and the kept lots 4 and 9, which are in brackets.
 fn numbered_from(first_lot: LotNumber) -> Text {
   lots: List<LotNumber?> = [4, 9, none, none]
-  bales = lots.map(lot => in_lot(lot, 18, "a"))
+  bales = lots.map(lot => bale(18, lot: lot))
   rebuild_catalog(bales, micron_limits(1, 1), first_lot).entries
     .map(entry => if entry.is_kept { "[{entry.number}]" } else { "{entry.number}" })
     .join(" ")
@@ -58,12 +60,12 @@ test "new lots may come before, between or after the kept ones" {
 // Lot 5 is kept, lot 9 is withdrawn, and there are two new lots.
 fn sale_with_late_bales() -> List<Bale> {
   [
-    in_lot(9, 25, "c"),
-    in_lot(5, 18, "a"),
-    in_lot(5, 18, "b"),
-    in_lot(none, 25, "d"),
-    in_lot(none, 30, "e"),
-    in_lot(none, 30, "f"),
+    bale(25, id: "c", lot: 9),
+    bale(18, id: "a", lot: 5),
+    bale(18, id: "b", lot: 5),
+    bale(25, id: "d"),
+    bale(30, id: "e"),
+    bale(30, id: "f"),
   ]
 }
 
@@ -73,7 +75,7 @@ test "new lots may take any run of numbers that the file doesn't have" {
   expect relotted(bales, 6) == "5:ab 6:cd 7:ef /"
   expect relotted(bales, 7) == "5:ab 7:cd 8:ef /"
   expect relotted(bales, 10) == "5:ab 10:cd 11:ef /"
-  expect relotted([in_lot(999_999_999, 18, "a"), in_lot(none, 18, "b")], 1) == "1:ab /"
+  expect relotted([bale(18, id: "a", lot: 999_999_999), bale(18, id: "b")], 1) == "1:ab /"
 }
 
 test "a new lot never takes a kept or a withdrawn number" {
@@ -82,7 +84,7 @@ test "a new lot never takes a kept or a withdrawn number" {
 }
 
 test "any first lot will do if there's no new lot" {
-  bales = [in_lot(5, 18, "a"), in_lot(5, 18, "b"), in_lot(9, 25, "c")]
+  bales = [bale(18, id: "a", lot: 5), bale(18, id: "b", lot: 5), bale(25, id: "c", lot: 9)]
   expect relotted(bales, each(1, 5, 9, 999_999_999)) == "5:ab / c"
 }
 
@@ -138,7 +140,7 @@ test "over many runs, no bale is in two published lots and no number is used twi
     }
 
     for _ in 0..rng.below(5) {
-      file.push(in_lot(none, Amount.units(1000 * rng.below(12)), "{file.size} "))
+      file.push(bale(Amount.units(1000 * rng.below(12)), id: "{file.size} "))
     }
 
     first_lot: LotNumber? = if has_lost_highest or rng.below(2) == 0 { block } else { none }

@@ -1,7 +1,7 @@
 // Bales and limits for the tests of several modules.
 import random
 import ./grouping { group_bales }
-import ./wool { Amount, Bale, LabTest, Limits, Reading, Tolerance, Weight }
+import ./wool { Amount, Bale, LabTest, Limits, LotNumber, Reading, Tolerance, Weight }
 
 pub fn bale(
   micron: Reading?,
@@ -9,13 +9,25 @@ pub fn bale(
   brand: Str = "A",
   declared: Str = "",
   id: Str = "1",
+  lot: LotNumber? = none,
 ) -> Bale {
   declarations = declared.split(';').filter(part => not part.is_empty()).map(part => "{part}")
-  Bale { id, brand, weight, results: [micron], declarations }
+  Bale { id, brand, weight, results: [micron], declarations, published_lot: lot }
 }
 
 pub fn micron_limits(min_bales: Int, max_bales: Int, tolerance: Tolerance = 1) -> Limits {
   Limits { min_bales, max_bales, tests: [LabTest { name: "micron", tolerance }] }
+}
+
+pub fn micron_and_strength_limits(
+  min_bales: Int,
+  max_bales: Int,
+  micron: Tolerance = 1,
+  strength: Tolerance = 4,
+) -> Limits {
+  var limits = micron_limits(min_bales, max_bales, micron)
+  limits.tests.push(LabTest { name: "strength", tolerance: strength })
+  limits
 }
 
 // A generated bale. It has few possible values, so that bales often tie or sit at a tolerance.
@@ -38,26 +50,24 @@ pub fn bales_from(samples: [Sample]) -> List<Bale> {
     sample = samples[at]
     micron: Reading = Amount.units(18_000 + 500 * sample.micron)
     strength: Reading = Amount.units(1000 * sample.strength - 2000)
-    faults: List<Text> = ["fault {sample.weight}", "stain {sample.micron}"]
+    declared: List<Text> = ["fault {sample.weight}", "stain {sample.micron}"]
     Bale {
       id: "{at}",
       brand: if sample.is_other_brand == 5 { "B" } else { "A" },
       weight: Amount.units(50_000 * (sample.weight + 1)),
       results: [micron, if sample.is_untested == 5 { none } else { strength }],
-      declarations: if sample.is_declared == 5 { faults.first_items(1 + at % 2) } else { [] },
+      declarations: if sample.is_declared == 5 { declared.first_items(1 + at % 2) } else { [] },
     }
   })
 }
 
 pub fn SampleLimits.limits(self) -> Limits {
-  Limits {
-    min_bales: 1 + @extra_min,
-    max_bales: 1 + @extra_min + @extra_max,
-    tests: [
-      LabTest { name: "micron", tolerance: Amount.units(500 * @micron) },
-      LabTest { name: "strength", tolerance: Amount.units(1000 * @strength) },
-    ],
-  }
+  micron_and_strength_limits(
+    1 + @extra_min,
+    1 + @extra_min + @extra_max,
+    micron: Amount.units(500 * @micron),
+    strength: Amount.units(1000 * @strength),
+  )
 }
 
 fn drawn_sample(edit rng: random.Rng) -> Sample {

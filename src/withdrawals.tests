@@ -1,11 +1,7 @@
-import ./samples { bale, micron_limits }
+import ./samples { bale, micron_and_strength_limits, micron_limits }
 import ./wool { LabTest, Reading }
 
-const limits = Limits {
-  min_bales: 2,
-  max_bales: 4,
-  tests: [LabTest { name: "micron", tolerance: 1 }, LabTest { name: "strength", tolerance: 4 }],
-}
+const limits = micron_and_strength_limits(2, 4)
 
 fn tested(id: Str, micron: Reading?, strength: Reading?, declared: Str = "") -> Bale {
   Bale { ..bale(0, declared: declared, id: id), results: [micron, strength] }

@@ -1,6 +1,8 @@
 import random
 import unicode
-import ../samples { Sample, Slack, Step, bale, bales_from, micron_limits }
+import ../samples {
+  Sample, Slack, Step, bale, bales_from, micron_and_strength_limits, micron_limits,
+}
 import ./saving { with_lots }
 
 pub const header = "bale,brand,weight,micron,declarations\n"
@@ -198,7 +200,7 @@ test "bales that are written out read back the same" (samples: List<Sample>) {
     text.add("{each_bale.declarations.join(";")}\n")
   }
 
-  tests = [LabTest { name: "micron", tolerance: 1 }, LabTest { name: "strength", tolerance: 1 }]
+  tests = micron_and_strength_limits(1, 1).tests
   expect read_bales(text, tests, []) == bales
 }
 

@@ -37,9 +37,7 @@ test "a saved file reads back as the same bales, with their lots" (
   }
 
   saved = with_lots(text, lots.map(lot => lot.map(number => Int(number))))
-  expect read_text(saved, :published) == [
-    Bale { ..bale(18, declared: "twine"), published_lot: lots[0] },
-    Bale { ..bale(none, id: "2"), published_lot: lots[1] },
-  ]
+  expect read_text(saved, :published)
+    == [bale(18, declared: "twine", lot: lots[0]), bale(none, id: "2", lot: lots[1])]
   expect csv.rows(saved, ',')[2][1] == note.replace("\n", "").replace("\r", "")
 }
