@@ -13,7 +13,12 @@ const bales_csv = """
 
   """
 
-const options = "--min-bales 2 --max-bales 4 -t micron=0.5 --tolerance Strength=5 --ignore shed"
+// The options for lots of these sizes, and for the one test that every file here has.
+fn lots_of(min_bales: Int, max_bales: Int) -> Text {
+  "--min-bales {min_bales} --max-bales {max_bales} -t micron=0.5"
+}
+
+const bales_csv_options = "{lots_of(2, 4)} --tolerance Strength=5 --ignore shed"
 
 const catalog_text = """
   4 bales: 2 in 1 lot, 2 left over
@@ -42,16 +47,39 @@ fn refused(exit_code: u8, message: Str) -> CommandResult {
   CommandResult { exit_code, stderr: "woollots: {message}\n" }
 }
 
+// Runs the tool once, on standard input, and expects just this catalog.
+fn expect_catalog(options: Str, input: Str, stdout: Str) {
+  with_tool(() => {
+    expect run_command("- {options}", input: input) == CommandResult { stdout }
+  })
+}
+
+// Runs it in the same way, and expects just this message, with no catalog and no file saved.
+fn expect_refusal(options: Str, input: Str, exit_code: u8, message: Str) {
+  with_tool(() => {
+    expect run_command("- {options}", input: input) == refused(exit_code, message)
+    expect_nothing_saved()
+  })
+}
+
+fn expect_nothing_saved() {
+  main_host().edit_disk(disk => { expect disk.files.keys() == ["bales.csv"] })
+}
+
+const micron_header = "bale,brand,weight,micron,declarations\n"
+const strength_header = "bale,brand,weight,micron,strength,declarations\n"
+
 test "a file or standard input becomes a catalog" with scenarios {
   with_tool(() => {
-    expect run_command("bales.csv {options}") == CommandResult { stdout: catalog_text }
-    expect run_command("- {options}", input: bales_csv) == CommandResult { stdout: catalog_text }
+    expect run_command("bales.csv {bales_csv_options}") == CommandResult { stdout: catalog_text }
+    expect run_command("- {bales_csv_options}", input: bales_csv)
+      == CommandResult { stdout: catalog_text }
   })
 }
 
 test "a file with no bales gives an empty catalog" with scenarios {
   with_tool(() => {
-    outcome = run_command("- {options}", input: bales_csv.lines()[0])
+    outcome = run_command("- {bales_csv_options}", input: bales_csv.lines()[0])
     expect outcome.exit_code == 0
       and outcome.stdout.starts_with("0 bales: 0 in 0 lots, 0 left over")
   })
@@ -59,31 +87,31 @@ test "a file with no bales gives an empty catalog" with scenarios {
 
 test "a mistake in the file exits with 1, and prints no catalog" with scenarios {
   with_tool(() => {
-    expect run_command("- {options}", input: "{bales_csv}1,GLENROY,190,18,40,north,\n")
+    expect run_command("- {bales_csv_options}", input: "{bales_csv}1,GLENROY,190,18,40,north,\n")
       == refused(1, "line 6: GLENROY bale 1 is already on line 2")
-    expect run_command("bales.csv --min-bales 2 --max-bales 4 -t micron=0.5 --ignore shed")
+    expect run_command("bales.csv {lots_of(2, 4)} --ignore shed")
       == refused(1, `line 1: the column "strength" needs either a --tolerance or an --ignore`)
-    expect run_command("- {options}", input: [0xff])
+    expect run_command("- {bales_csv_options}", input: [0xff])
       == refused(1, `the file isn't UTF-8. Save it as "CSV UTF-8"`)
   })
 }
 
 test "a bad command line or a missing file exits with 2" with scenarios {
   with_tool(() => {
-    expect run_command("x {options}") == refused(2, `"x": no such file or folder`)
+    expect run_command("x {bales_csv_options}") == refused(2, `"x": no such file or folder`)
     expect run_command("bales.csv --min-bales 2 --max-bales 4")
       == refused(2, "each test needs a --tolerance, such as micron=0.5")
-    expect run_command("bales.csv {options} -t yield=-1") == refused(
+    expect run_command("bales.csv {bales_csv_options} -t yield=-1") == refused(
       2,
       "the tolerance for yield must be a number from 0 to 1000000, with up to 3 decimals",
     )
-    expect run_command("bales.csv {options} -t MICRON=9")
+    expect run_command("bales.csv {bales_csv_options} -t MICRON=9")
       == refused(2, `the column "MICRON" is named twice`)
-    expect run_command("bales.csv {options} --ignore micron")
+    expect run_command("bales.csv {bales_csv_options} --ignore micron")
       == refused(2, `the column "micron" is named twice`)
-    expect run_command("bales.csv {options} --ignore Declarations")
+    expect run_command("bales.csv {bales_csv_options} --ignore Declarations")
       == refused(2, `the column "Declarations" can't be a test or be ignored`)
-    expect run_command("bales.csv {options} --ignore ' '")
+    expect run_command("bales.csv {bales_csv_options} --ignore ' '")
       == refused(2, "--tolerance and --ignore need a column's name")
     expect run_command("bales.csv --min-bales 5 --max-bales 4 -t micron=1").stderr
       .contains("--min-bales is above --max-bales")
@@ -93,13 +121,11 @@ test "a bad command line or a missing file exits with 2" with scenarios {
 
 test "a reader that goes away ends the tool with 141" with scenarios {
   with_tool(() => {
-    process = start_command("bales.csv {options}")
+    process = start_command("bales.csv {bales_csv_options}")
     process.close_output()
     expect process.wait_for_exit(1m) == 141
   })
 }
-
-const micron_header = "bale,brand,weight,micron,declarations\n"
 
 test "a bale that's entered two ways is refused" with scenarios {
   (rows, message) = each(
@@ -117,10 +143,7 @@ test "a bale that's entered two ways is refused" with scenarios {
       "line 4: the brand Glenroy is written GLENROY on line 2",
     ),
   )
-  with_tool(() => {
-    expect run_command("- --min-bales 2 --max-bales 6 -t micron=0.5", input: micron_header + rows)
-      == refused(1, message)
-  })
+  expect_refusal(lots_of(2, 6), micron_header + rows, 1, message)
 }
 
 test "names keep their case and their zeros in the catalog" with scenarios {
@@ -147,18 +170,7 @@ test "names keep their case and their zeros in the catalog" with scenarios {
       A lot needs 4 bales, and its brand has only 1 undeclared and fully tested.
 
     """
-  with_tool(() => {
-    expect run_command("- --min-bales 4 --max-bales 6 -t micron=0.5", input: micron_header + rows)
-      == CommandResult { stdout }
-  })
-}
-
-fn expect_catalog(sizes: Str, rows: Str, stdout: Str) {
-  input = "bale,brand,weight,micron,strength,declarations\n{rows}"
-  with_tool(() => {
-    expect run_command("- {sizes} -t micron=0.5 -t strength=4", input: input)
-      == CommandResult { stdout }
-  })
+  expect_catalog(lots_of(4, 6), micron_header + rows, stdout)
 }
 
 test "a small clip gets the one lot that it could make" with scenarios {
@@ -187,7 +199,7 @@ test "a small clip gets the one lot that it could make" with scenarios {
       If it joined lot 1, the nearest, bale 3 would be more than 0.5 from the average micron. No new lot was found for it.
 
     """
-  expect_catalog("--min-bales 3 --max-bales 6", rows, stdout)
+  expect_catalog("{lots_of(3, 6)} -t strength=4", strength_header + rows, stdout)
 }
 
 test "a small clip's declared bales make the largest lot that they could" with scenarios {
@@ -219,7 +231,7 @@ test "a small clip's declared bales make the largest lot that they could" with s
       If it joined lot 1, the nearest, bale 3 would be more than 0.5 from the average micron. No new lot was found for it.
 
     """
-  expect_catalog("--min-bales 3 --max-bales 6", rows, stdout)
+  expect_catalog("{lots_of(3, 6)} -t strength=4", strength_header + rows, stdout)
 }
 
 test "untested bales and those of the other kind don't stop a clip from counting as small"
@@ -272,23 +284,25 @@ test "untested bales and those of the other kind don't stop a clip from counting
       A lot needs 4 bales, and its brand has only 1 declared and fully tested.
 
     """
-  expect_catalog("--min-bales 4 --max-bales 12", rows, stdout)
+  expect_catalog("{lots_of(4, 12)} -t strength=4", strength_header + rows, stdout)
 }
 
+// The first ten make a lot of six, but only if every grouping is tried. The last is a stray.
+const clip_of_eleven = """
+  1,GLENROY,179,19,36,
+  2,GLENROY,181,19.5,35,
+  3,GLENROY,161,18.4,32,
+  4,GLENROY,198,18.3,32,
+  5,GLENROY,162,19,38,
+  6,GLENROY,169,18,39,
+  7,GLENROY,197,18.2,36,
+  8,GLENROY,203,18.8,31,
+  9,GLENROY,191,18.7,28,
+  10,GLENROY,182,19.2,42,
+  11,GLENROY,180,30,35,
+  """
+
 test "an eleventh bale that fits nowhere doesn't cost a clip its lot" with scenarios {
-  rows = """
-    1,GLENROY,179,19,36,
-    2,GLENROY,181,19.5,35,
-    3,GLENROY,161,18.4,32,
-    4,GLENROY,198,18.3,32,
-    5,GLENROY,162,19,38,
-    6,GLENROY,169,18,39,
-    7,GLENROY,197,18.2,36,
-    8,GLENROY,203,18.8,31,
-    9,GLENROY,191,18.7,28,
-    10,GLENROY,182,19.2,42,
-    11,GLENROY,180,30,35,
-    """
   stdout = """
     11 bales: 6 in 1 lot, 5 left over
     Bales per lot: 5 to 8. Tolerances: micron 0.5, strength 4.
@@ -319,26 +333,12 @@ test "an eleventh bale that fits nowhere doesn't cost a clip its lot" with scena
       Its micron of 30 is too far from its brand's other undeclared and fully tested bales. A lot needs 5 bales, and none is near enough to join it.
 
     """
-  expect_catalog("--min-bales 5 --max-bales 8", rows, stdout)
+  expect_catalog("{lots_of(5, 8)} -t strength=4", strength_header + clip_of_eleven, stdout)
 }
 
 test "a bale is a stray even if kept, untested, declared or other brands' bales are near"
     with scenarios {
-  input = """
-    lot,bale,brand,weight,micron,strength,declarations
-    ,1,GLENROY,179,19,36,
-    ,2,GLENROY,181,19.5,35,
-    ,3,GLENROY,161,18.4,32,
-    ,4,GLENROY,198,18.3,32,
-    ,5,GLENROY,162,19,38,
-    ,6,GLENROY,169,18,39,
-    ,7,GLENROY,197,18.2,36,
-    ,8,GLENROY,203,18.8,31,
-    ,9,GLENROY,191,18.7,28,
-    ,10,GLENROY,182,19.2,42,
-    ,11,GLENROY,180,30,35,
-
-    """
+  input = "lot,{strength_header}" + clip_of_eleven.lines().map(row => ",{row}\n").join("")
   (lot, brand, strength, declared) = each(
     ("1", "GLENROY", "35", ""),
     ("", "GLENROY", "", ""),
@@ -346,7 +346,7 @@ test "a bale is a stray even if kept, untested, declared or other brands' bales 
     ("", "ARDEN", "35", ""),
   )
   near = List.filled_by(5, at => "{lot},{12 + at},{brand},180,30,{strength},{declared}\n")
-  command = "- --min-bales 5 --max-bales 8 -t micron=0.5 -t strength=4 --keep"
+  command = "- {lots_of(5, 8)} -t strength=4 --keep"
   with_tool(() => {
     expect run_command(command, input: input + near.join("")).stdout
       .contains(": GLENROY, 6 bales\n")
@@ -403,13 +403,8 @@ test "strays that are near each other don't stop a clip from counting as small" 
       Its micron of 21.3 is too far from its brand's other undeclared and fully tested bales. A lot needs 4 bales, and only 2 are near enough to join it.
 
     """
-  expect_catalog("--min-bales 4 --max-bales 12", rows, stdout)
+  expect_catalog("{lots_of(4, 12)} -t strength=4", strength_header + rows, stdout)
 }
-
-const sale_limits = "--min-bales 2 --max-bales 4 -t micron=0.5 -t strength=4"
-const lot_header = "lot,bale,brand,weight,micron,strength,declarations\n"
-
-fn rerun(sale: Str) -> CommandResult { run_command("- {sale_limits} --keep", input: sale) }
 
 test "late bales get new lots, and leave the published ones alone" with scenarios {
   sale = """
@@ -458,7 +453,7 @@ test "late bales get new lots, and leave the published ones alone" with scenario
       It suits lot 2, but that's published, and no new lot was found for it.
 
     """
-  with_tool(() => { expect rerun(sale) == CommandResult { stdout } })
+  expect_catalog("{lots_of(2, 4)} -t strength=4 --keep", sale, stdout)
 }
 
 test "a retest withdraws its lot, whose number isn't used again" with scenarios {
@@ -495,7 +490,7 @@ test "a retest withdraws its lot, whose number isn't used again" with scenarios 
       Its micron of 19.9 is too far from its brand's other undeclared and fully tested bales. A lot needs 2 bales, and none is near enough to join it.
 
     """
-  with_tool(() => { expect rerun(sale) == CommandResult { stdout } })
+  expect_catalog("{lots_of(2, 4)} -t strength=4 --keep", sale, stdout)
 }
 
 test "each withdrawn lot is listed with its reason, in order of number" with scenarios {
@@ -558,7 +553,7 @@ test "each withdrawn lot is listed with its reason, in order of number" with sce
       A lot needs 2 bales, and its brand has only 1 undeclared and fully tested.
 
     """
-  with_tool(() => { expect rerun(sale) == CommandResult { stdout } })
+  expect_catalog("{lots_of(2, 4)} -t strength=4 --keep", sale, stdout)
 }
 
 test "a mistake in the lot column exits with 1" with scenarios {
@@ -576,21 +571,22 @@ test "a mistake in the lot column exits with 1" with scenarios {
       "the highest lot is 999999999, so 1 new lot would pass 999999999",
     ),
   )
-  with_tool(() => { expect rerun(lot_header + rows) == refused(1, message) })
+  expect_refusal("{lots_of(2, 4)} -t strength=4 --keep", "lot,{strength_header}{rows}", 1, message)
 }
 
 test "--keep needs a lot column, which may be blank" with scenarios {
   with_tool(() => {
-    expect run_command("bales.csv {options} --keep")
+    expect run_command("bales.csv {bales_csv_options} --keep")
       == refused(1, `line 1: there's no column called "lot"`)
-    expect rerun("{lot_header},1,A,100,18,30,\n,2,A,100,18,30,\n").stdout
+    input = "lot,{strength_header},1,A,100,18,30,\n,2,A,100,18,30,\n"
+    expect run_command("- {lots_of(2, 4)} -t strength=4 --keep", input: input).stdout
       .contains("\nLots: 0 kept, 0 withdrawn, 1 new.\n\nLot 1: A, 2 bales\n")
   })
 }
 
 test "lot can be a test or be ignored, unless it holds lot numbers" with scenarios {
-  command = "- {sale_limits} {each("--ignore Lot", "-t Lot=1")}"
-  input = "{lot_header}5,1,A,100,18,30,\n5,2,A,100,18,30,\n"
+  command = "- {lots_of(2, 4)} -t strength=4 {each("--ignore Lot", "-t Lot=1")}"
+  input = "lot,{strength_header}5,1,A,100,18,30,\n5,2,A,100,18,30,\n"
   with_tool(() => {
     expect run_command(command, input: input).stdout.contains(".\n\nLot 1: A, 2 bales\n")
     expect run_command("{command} {each("--keep", "--save sale.csv")}", input: input)
@@ -652,7 +648,7 @@ const first_catalog = """
   """
 
 test "a saved sale keeps every lot when it's run again" with scenarios {
-  limits = "{sale_limits} --ignore shed"
+  limits = "{lots_of(2, 4)} -t strength=4 --ignore shed"
   with_tool(() => {
     write_file("bales.csv", first_bales)
     expect run_command("bales.csv {limits} --save sale.csv")
@@ -668,27 +664,31 @@ test "a saved sale keeps every lot when it's run again" with scenarios {
 }
 
 test "a rerun saves the lots that it printed" with scenarios {
-  input = "{lot_header}04,1,A,100,18,30,\n4,2,A,100,25,30,\n,3,A,100,25,30,\n"
+  input = "lot,{strength_header}04,1,A,100,18,30,\n4,2,A,100,25,30,\n,3,A,100,25,30,\n"
   with_tool(() => {
-    expect run_command("- {sale_limits} --keep --save sale.csv", input: input).stdout
-      .contains("\nLot 5: A, 2 bales\n")
+    expect run_command(
+      "- {lots_of(2, 4)} -t strength=4 --keep --save sale.csv",
+      input: input,
+    ).stdout.contains("\nLot 5: A, 2 bales\n")
     expect read_file("sale.csv")
-      == "{lot_header},1,A,100,18,30,\n5,2,A,100,25,30,\n5,3,A,100,25,30,\n"
+      == "lot,{strength_header},1,A,100,18,30,\n5,2,A,100,25,30,\n5,3,A,100,25,30,\n"
   })
 }
 
 test "--save without --keep fills a blank lot column, but replaces no number" with scenarios {
-  command = "- {sale_limits} --save sale.csv"
+  command = "- {lots_of(2, 4)} -t strength=4 --save sale.csv"
   with_tool(() => {
-    expect run_command(command, input: "{lot_header},1,A,100,18,30,\n7,2,A,100,18,30,\n")
+    expect run_command(command, input: "lot,{strength_header},1,A,100,18,30,\n7,2,A,100,18,30,\n")
       == refused(
         1,
         `line 3: the bale is already in lot "7". Add --keep, or clear the lot column to start again`,
       )
     expect read_file("sale.csv") is none
-    expect run_command(command, input: "{lot_header},1,A,100,18,30,\n,2,A,100,18,30,\n").exit_code
-      == 0
-    expect read_file("sale.csv") == "{lot_header}1,1,A,100,18,30,\n1,2,A,100,18,30,\n"
+    expect run_command(
+      command,
+      input: "lot,{strength_header},1,A,100,18,30,\n,2,A,100,18,30,\n",
+    ).exit_code == 0
+    expect read_file("sale.csv") == "lot,{strength_header}1,1,A,100,18,30,\n1,2,A,100,18,30,\n"
   })
 }
 
@@ -696,7 +696,7 @@ test "--save never overwrites" with scenarios {
   command = each("sale.csv --keep", "bales.csv", "missing.csv")
   with_tool(() => {
     write_file("sale.csv", first_sale)
-    expect run_command("{command} {sale_limits} --ignore shed --save bales.csv")
+    expect run_command("{command} {lots_of(2, 4)} -t strength=4 --ignore shed --save bales.csv")
       == refused(2, `"bales.csv": it already exists, and --save never overwrites`)
     expect read_file("bales.csv") == bales_csv
   })
@@ -705,21 +705,24 @@ test "--save never overwrites" with scenarios {
 test "a full disk exits with 3, prints no catalog and leaves no file" with scenarios {
   with_tool(() => {
     main_host().edit_disk(disk => { disk.free_bytes = 20 })
-    outcome = run_command("bales.csv {options} --save sale.csv")
+    outcome = run_command("bales.csv {bales_csv_options} --save sale.csv")
     expect outcome.exit_code == 3 and outcome.stdout == ""
     expect outcome.stderr.starts_with(`woollots: the file couldn't be saved: "sale.csv"`)
-    main_host().edit_disk(disk => { expect disk.files.keys() == ["bales.csv"] })
+    expect_nothing_saved()
   })
 }
 
 test "a save is whole or absent, whatever fails" with scenarios {
-  with_tool(() => check_all_or_nothing("bales.csv {options} --save sale.csv"))
+  with_tool(() => check_all_or_nothing("bales.csv {bales_csv_options} --save sale.csv"))
 }
 
 test "of two runs that save under one name, only one does" with scenarios {
   with_tool(() => {
     write_file("other.csv", first_bales)
-    check_concurrent("bales.csv {options} --save sale.csv", "other.csv {options} --save sale.csv")
+    check_concurrent(
+      "bales.csv {bales_csv_options} --save sale.csv",
+      "other.csv {bales_csv_options} --save sale.csv",
+    )
   })
 }
 
@@ -769,13 +772,8 @@ test "--first-lot numbers the lots, and the reasons that name them" with scenari
       If it joined lot 503, the nearest, it would be more than 0.5 from the average micron. No new lot was found for it.
 
     """
-  with_tool(() => {
-    expect run_command("- --min-bales 3 --max-bales 6 -t micron=0.5 --first-lot 501", input: input)
-      == CommandResult { stdout }
-  })
+  expect_catalog("{lots_of(3, 6)} --first-lot 501", input, stdout)
 }
-
-const block_limits = "--min-bales 2 --max-bales 6 -t micron=0.5"
 
 const two_lots_csv = """
   bale,brand,weight,micron,declarations
@@ -819,10 +817,10 @@ test "a sale that's saved with --first-lot keeps those numbers" with scenarios {
     """
   with_tool(() => {
     write_file("bales.csv", two_lots_csv)
-    expect run_command("bales.csv {block_limits} --first-lot 0999 --save sale.csv")
+    expect run_command("bales.csv {lots_of(2, 6)} --first-lot 0999 --save sale.csv")
       == CommandResult { stdout }
     expect read_file("sale.csv") == saved
-    expect run_command("sale.csv {block_limits} --keep") == CommandResult {
+    expect run_command("sale.csv {lots_of(2, 6)} --keep") == CommandResult {
       stdout: stdout.replace("0.5.\n", "0.5.\nLots: 2 kept, 0 withdrawn, 0 new.\n"),
     }
   })
@@ -875,16 +873,13 @@ test "late lots can have a second block of numbers" with scenarios {
       It suits lot 501, but that's published, and no new lot was found for it.
 
     """
-  with_tool(() => {
-    expect run_command("- {block_limits} --keep --first-lot 801", input: late_sale)
-      == CommandResult { stdout }
-  })
+  expect_catalog("{lots_of(2, 6)} --keep --first-lot 801", late_sale, stdout)
 }
 
 test "a second block may be below the first, and is then printed before it" with scenarios {
   with_tool(() => {
     outcome =
-      run_command("- {block_limits} --keep --first-lot 499 --save sale.csv", input: late_sale)
+      run_command("- {lots_of(2, 6)} --keep --first-lot 499 --save sale.csv", input: late_sale)
     expect outcome.stdout.lines().filter(line => line.contains("ot ") and line.contains(":")) == [
       "Withdrawn: lot 502, KIA ORA",
       "Lot 499: KIA ORA, 2 bales",
@@ -901,17 +896,12 @@ test "a second block may be below the first, and is then printed before it" with
 
 test "--first-lot never gives a published number to a new lot" with scenarios {
   (first, taken) = each((500, 501), (501, 501), (502, 502))
-  with_tool(() => {
-    expect run_command(
-      "- {block_limits} --keep --first-lot {first} --save sale.csv",
-      input: late_sale,
-    )
-      == refused(
-        1,
-        "the first lot is {first}, so a new lot would be number {taken}, which is already published",
-      )
-    expect read_file("sale.csv") is none
-  })
+  expect_refusal(
+    "{lots_of(2, 6)} --keep --first-lot {first} --save sale.csv",
+    late_sale,
+    1,
+    "the first lot is {first}, so a new lot would be number {taken}, which is already published",
+  )
 }
 
 test "--first-lot may reach the last number" with scenarios {
@@ -927,10 +917,7 @@ test "--first-lot may reach the last number" with scenarios {
       whole lot     377  18.396
 
     """
-  with_tool(() => {
-    expect run_command("- {block_limits} --first-lot 999999999", input: input)
-      == CommandResult { stdout }
-  })
+  expect_catalog("{lots_of(2, 6)} --first-lot 999999999", input, stdout)
 }
 
 test "lots that would pass the last number are neither printed nor saved" with scenarios {
@@ -941,11 +928,12 @@ test "lots that would pass the last number are neither printed nor saved" with s
     (late_sale.replace("502,", "999999999,"), "--keep"),
   )
   save = each("", "--save sale.csv")
-  with_tool(() => {
-    expect run_command("- {block_limits} --first-lot 999999999 {keep} {save}", input: input)
-      == refused(1, "the first lot is 999999999, so 2 new lots would pass 999999999")
-    expect read_file("sale.csv") is none
-  })
+  expect_refusal(
+    "{lots_of(2, 6)} --first-lot 999999999 {keep} {save}",
+    input,
+    1,
+    "the first lot is 999999999, so 2 new lots would pass 999999999",
+  )
 }
 
 test "a --first-lot that isn't a lot number is a bad option" with scenarios {
@@ -962,22 +950,22 @@ test "a --first-lot that isn't a lot number is a bad option" with scenarios {
     "' 5'",
     "''",
   )
-  with_tool(() => {
-    expect run_command("- {block_limits} --first-lot {first}", input: two_lots_csv)
-      == refused(2, "--first-lot must be a whole number from 1 to 999999999")
-  })
+  expect_refusal(
+    "{lots_of(2, 6)} --first-lot {first}",
+    two_lots_csv,
+    2,
+    "--first-lot must be a whole number from 1 to 999999999",
+  )
 }
 
 test "--first-lot needs one value, once" with scenarios {
   with_tool(() => {
-    outcome = run_command("bales.csv {options} --first-lot {each("", "5 --first-lot 5")}")
+    outcome = run_command("bales.csv {bales_csv_options} --first-lot {each("", "5 --first-lot 5")}")
     expect outcome.exit_code == 2
       and outcome.stdout == ""
       and outcome.stderr.contains("--first-lot")
   })
 }
-
-const micron_options = "--min-bales 2 --max-bales 4 -t micron=0.5"
 
 test "going on from the newest saved file keeps a lot that's below a withdrawn one" with scenarios {
   sale = "lot,{micron_header}501,1,A,100,18,\n501,2,A,100,21,\n,1,B,100,18,\n,2,B,100,18,\n"
@@ -1008,9 +996,9 @@ test "going on from the newest saved file keeps a lot that's below a withdrawn o
 
     """
   with_tool(() => {
-    first = run_command("- {micron_options} --keep --first-lot 101 --save next.csv", input: sale)
+    first = run_command("- {lots_of(2, 4)} --keep --first-lot 101 --save next.csv", input: sale)
     expect first.stdout.contains("\nWithdrawn: lot 501, A\n") and read_file("next.csv") == saved
-    expect run_command("- {micron_options} --keep --first-lot 102", input: saved + late)
+    expect run_command("- {lots_of(2, 4)} --keep --first-lot 102", input: saved + late)
       == CommandResult { stdout }
   })
 }
@@ -1040,9 +1028,7 @@ test "a bale that's marked none or nil is sold with the clean bales" with scenar
       A lot needs 2 bales, and its brand has only 1 declared and fully tested.
 
     """
-  with_tool(() => {
-    expect run_command("- {micron_options}", input: input) == CommandResult { stdout }
-  })
+  expect_catalog(lots_of(2, 4), input, stdout)
 }
 
 test "every entry but a bare none or nil is still a declaration" with scenarios {
@@ -1072,9 +1058,7 @@ test "every entry but a bare none or nil is still a declaration" with scenarios 
       A lot needs 2 bales, and its brand has only 1 undeclared and fully tested.
 
     """
-  with_tool(() => {
-    expect run_command("- {micron_options}", input: input) == CommandResult { stdout }
-  })
+  expect_catalog(lots_of(2, 4), input, stdout)
 }
 
 test "a published lot is judged with none and nil as clean" with scenarios {
@@ -1112,9 +1096,7 @@ test "a published lot is judged with none and nil as clean" with scenarios {
       A lot needs 2 bales, and its brand has only 1 declared and fully tested.
 
     """
-  with_tool(() => {
-    expect run_command("- {micron_options} --keep", input: input) == CommandResult { stdout }
-  })
+  expect_catalog("{lots_of(2, 4)} --keep", input, stdout)
 }
 
 const sale_with_late_brand = """
@@ -1129,9 +1111,7 @@ const sale_with_late_brand = """
 test "forgetting --keep is refused with advice to add it" with scenarios {
   message = `line 1: the column "lot" may hold published lots. Add --keep to keep them. `
     + "With --ignore lot, their numbers may go to other bales"
-  with_tool(() => {
-    expect run_command("- {micron_options}", input: sale_with_late_brand) == refused(1, message)
-  })
+  expect_refusal(lots_of(2, 4), sale_with_late_brand, 1, message)
 }
 
 test "--ignore lot numbers the sale afresh" with scenarios {
@@ -1152,10 +1132,7 @@ test "--ignore lot numbers the sale afresh" with scenarios {
       whole lot     377  18.298
 
     """
-  with_tool(() => {
-    expect run_command("- {micron_options} --ignore lot", input: sale_with_late_brand)
-      == CommandResult { stdout }
-  })
+  expect_catalog("{lots_of(2, 4)} --ignore lot", sale_with_late_brand, stdout)
 }
 
 test "a spreadsheet's untidy export becomes a tidy catalog" with scenarios {
@@ -1184,10 +1161,7 @@ test "a spreadsheet's untidy export becomes a tidy catalog" with scenarios {
       whole lot   381      18.5  -1.001
 
     """
-  with_tool(() => {
-    expect run_command("- --min-bales 2 --max-bales 4 -t micron=0.5 -t color=0.5", input: input)
-      == CommandResult { stdout }
-  })
+  expect_catalog("{lots_of(2, 4)} -t color=0.5", input, stdout)
 }
 
 test "a sale with no lots gives each bale its own reason" with scenarios {
@@ -1220,10 +1194,7 @@ test "a sale with no lots gives each bale its own reason" with scenarios {
       A lot needs 2 bales, and no such group of its brand's undeclared bales was found with every bale within tolerance of the average.
 
     """
-  with_tool(() => {
-    expect run_command("- --min-bales 2 --max-bales 4 -t micron=0.5 -t grade=0", input: input)
-      == CommandResult { stdout }
-  })
+  expect_catalog("{lots_of(2, 4)} -t grade=0", input, stdout)
 }
 
 const sale_with_gap = """
@@ -1274,39 +1245,25 @@ test "new lots may fill a gap between the kept ones" with scenarios {
       It suits lot 4, but that's full, and no new lot was found for it.
 
     """
-  with_tool(() => {
-    expect run_command(
-      "- --min-bales 2 --max-bales 2 -t micron=0.5 --keep --first-lot 5",
-      input: sale_with_gap,
-    ) == CommandResult { stdout }
-  })
+  expect_catalog("{lots_of(2, 2)} --keep --first-lot 5", sale_with_gap, stdout)
 }
 
 test "new lots that don't fit in a gap are refused" with scenarios {
-  with_tool(() => {
-    expect run_command(
-      "- --min-bales 2 --max-bales 2 -t micron=0.5 --keep --first-lot 6",
-      input: sale_with_gap,
-    )
-      == refused(
-        1,
-        "the first lot is 6, so a new lot would be number 7, which is already published",
-      )
-  })
+  expect_refusal(
+    "{lots_of(2, 2)} --keep --first-lot 6",
+    sale_with_gap,
+    1,
+    "the first lot is 6, so a new lot would be number 7, which is already published",
+  )
 }
 
 test "--save without --keep refuses a published sale, and writes no file" with scenarios {
-  with_tool(() => {
-    expect run_command(
-      "- --min-bales 2 --max-bales 2 -t micron=0.5 --save sale.csv",
-      input: sale_with_gap,
-    )
-      == refused(
-        1,
-        `line 2: the bale is already in lot "4". Add --keep, or clear the lot column to start again`,
-      )
-    expect read_file("sale.csv") is none
-  })
+  expect_refusal(
+    "{lots_of(2, 2)} --save sale.csv",
+    sale_with_gap,
+    1,
+    `line 2: the bale is already in lot "4". Add --keep, or clear the lot column to start again`,
+  )
 }
 
 // Bale 9 is a stray. A search that left it out would choose another grouping that places seven.
@@ -1350,10 +1307,7 @@ test "of a small clip's best groupings, the same one is always chosen" with scen
       Its micron of 22.5 is too far from its brand's other undeclared and fully tested bales. A lot needs 3 bales, and none is near enough to join it.
 
     """
-  with_tool(() => {
-    expect run_command("- --min-bales 3 --max-bales 6 -t micron=0.5 -t strength=4", input: input)
-      == CommandResult { stdout }
-  })
+  expect_catalog("{lots_of(3, 6)} -t strength=4", input, stdout)
 }
 
 test "a clip of over ten bales gets the lots that are grown and borrowed" with scenarios {
@@ -1408,8 +1362,5 @@ test "a clip of over ten bales gets the lots that are grown and borrowed" with s
       If it joined lot 1, the nearest, it would be more than 4 from the average strength. No new lot was found for it.
 
     """
-  with_tool(() => {
-    expect run_command("- --min-bales 4 --max-bales 6 -t micron=0.5 -t strength=4", input: input)
-      == CommandResult { stdout }
-  })
+  expect_catalog("{lots_of(4, 6)} -t strength=4", input, stdout)
 }
