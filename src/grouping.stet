@@ -1,8 +1,8 @@
 // Groups a whole sale. It has each pool searched, and gathers their lots into one plan.
 part proofs/grouping
 
-import ./lotting { Lotting, Plan, bales_in, positions_in }
 import ./lots { has_every_result, is_valid_lot, share_pool }
+import ./lotting { Lotting, Plan, bales_in, positions_in }
 import ./pools { pools_of }
 import ./proofs/groups {
   are_positions_in, bales_at, fits_none, is_grouping, is_placed, order_is_ignored, same_bales,

@@ -5,7 +5,7 @@ import ./lots { Lot }
 import ./report
 import ./samples { Sample, SampleLimits, Slack, bale, bales_from, micron_limits }
 import ./search { count_placed, drawn_clip, drawn_limits, most_placeable }
-import ./wool { Amount, LabTest, Reading, Tolerance, Weight }
+import ./wool { Amount, Reading, Tolerance, Weight }
 
 // Shows each lot's microns, and then the leftovers', as in "18 18.5 | 21 21 / 30".
 fn grouped(bales: [Bale], min_bales: Int, max_bales: Int) -> Text {

@@ -1,5 +1,4 @@
 import ./samples { bale, micron_and_strength_limits, micron_limits }
-import ./wool { LabTest }
 
 fn is_lot(bales: [Bale]) -> Bool { Lot.of(bales, micron_limits(2, 4)) is not none }
 

@@ -5,7 +5,7 @@ part proofs/reasons
 import ./catalog { Catalog }
 import ./lots {
   Lot, all_within_limits, find_outlier, has_every_result, is_valid_lot, is_within, result_of,
-  share_pool, weight_of,
+  share_pool,
 }
 import ./numbering { NumberedLot }
 import ./strays { are_near, are_near_on_all_tests, is_near, near_count_if_stray }

@@ -4,7 +4,7 @@ import ./reruns { rebuild_catalog }
 import ./samples {
   Sample, SampleLimits, bale, bales_from, drawn_rerun, micron_and_strength_limits, micron_limits,
 }
-import ./wool { Amount, LabTest, LotNumber, Reading }
+import ./wool { Amount }
 
 fn reasons_for(bales: [Bale], limits: Limits) -> List<Reason> {
   explain(build_catalog(bales, limits), limits)

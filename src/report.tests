@@ -2,7 +2,6 @@ import ./catalog { build_catalog }
 import ./samples {
   Sample, SampleLimits, bale, bales_from, micron_and_strength_limits, micron_limits,
 }
-import ./wool { LabTest }
 
 fn text_for(bales: [Bale], limits: Limits) -> Text {
   catalog_text(build_catalog(bales, limits), limits)

@@ -1,7 +1,7 @@
 import random
 import ./numbering { NumberTaken, OutOfNumbers }
 import ./samples { SampleLimits, bale, drawn_rerun, micron_limits }
-import ./wool { Amount, Reading }
+import ./wool { Amount }
 
 fn ids(bales: [Bale]) -> Text { bales.map(member => member.id).join("") }
 

@@ -3,8 +3,8 @@ part proofs/small_pools
 
 import ./blend { Blend }
 import ./proofs/groups {
-  are_positions_in, bales_at, fits_none, is_grouping, is_one_pool, is_placed, keep_limits,
-  order_is_ignored, placed_in, places_most, same_bales,
+  are_positions_in, bales_at, is_grouping, is_one_pool, keep_limits, order_is_ignored, placed_in,
+  places_most, same_bales,
 }
 import ./wool { Bale, Limits }
 

@@ -1,6 +1,6 @@
 // Works out why a published lot is no longer a lot.
 import ./lots {
-  all_within, find_furthest, find_outlier, has_every_result, is_furthest, is_valid_lot, is_within,
+  find_furthest, find_outlier, has_every_result, is_furthest, is_valid_lot, is_within,
 }
 import ./wool { Bale, Limits, LotNumber }
 

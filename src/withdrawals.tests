@@ -1,5 +1,5 @@
 import ./samples { bale, micron_and_strength_limits, micron_limits }
-import ./wool { LabTest, Reading }
+import ./wool { Reading }
 
 const limits = micron_and_strength_limits(2, 4)
 

@@ -1,13 +1,13 @@
 // Reads the clerk's CSV file of bales. It refuses anything that could hide a bale, a declaration or
 // a lab result, and doesn't guess.
 import csv
-import ../wool { Bale, LabTest, LotNumber, published_lots_have_one_brand }
+import ../wool { Bale, LabTest, published_lots_have_one_brand }
 import ./cells { Row, read_bale }
 import ./clashes { Register, has_no_clash }
 import ./headings { LotColumn, check_headings }
-import ./problems { InvalidFile, Mention, Problem }
+import ./problems { InvalidFile, Problem }
 import ./rows { next_row, strict_csv }
-import ./spelling { bale_key, column_key, farm_key }
+import ./spelling { column_key }
 
 fn read_rows(
   edit reader: csv.Reader,
