@@ -3,6 +3,7 @@
 # input, as a buyer would, with none of the program's code. It does the same for a rerun of the
 # sale, after retests and late bales, and for both with --first-lot. It runs in an empty folder.
 set -eu
+. "$(dirname "$0")/helpers/timing.sh"
 
 # The last 3,000 have brands of ten bales, which leave some over for lack of others like them.
 awk 'BEGIN {
@@ -282,10 +283,9 @@ END {
 }
 END_OF_AUDIT
 
-# Catalogs the file $1 in lots of 4 to $max bales, with any further options. The limit is on
-# processor time, so that a busy machine doesn't fail the test.
+# Catalogs the file $1 in lots of 4 to $max bales, with any further options.
 catalog() {
-  (ulimit -t 20; exec "$PROGRAM" "$@" --min-bales 4 --max-bales "$max" -t micron=0.5 -t strength=4)
+  run_within 20 "$@" --min-bales 4 --max-bales "$max" -t micron=0.5 -t strength=4
 }
 
 # Tests that the file $1 is the file $2 with the lots of the catalog that was last audited.

@@ -1,6 +1,7 @@
 #!/bin/sh
 # Tests that 100,000 bales in clips of ten are cataloged in seconds. It runs in an empty folder.
 set -eu
+. "$(dirname "$0")/helpers/timing.sh"
 
 # Nine of a clip's bales are within tolerance in any group, and the tenth fits nowhere. With a yield
 # of 50 it's a stray. With 62 it's only too light to balance any other, so every grouping is tried,
@@ -17,11 +18,7 @@ for odd_yield in 50 62; do
     }
   }' > sale.csv
 
-  # The limit is on processor time, so that a busy machine doesn't fail the test.
-  (
-    ulimit -t 20
-    exec "$PROGRAM" sale.csv --min-bales 2 --max-bales 10 \
-      -t micron=0.5 -t strength=4 -t yield=3 > catalog
-  ) || { echo "the sale failed, or took over 20 s"; exit 1; }
+  run_within 20 sale.csv --min-bales 2 --max-bales 10 \
+    -t micron=0.5 -t strength=4 -t yield=3 > catalog
   grep -q '^100,000 bales: 90,000 in 10,000 lots, 10,000 left over$' catalog
 done

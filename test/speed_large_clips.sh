@@ -1,6 +1,7 @@
 #!/bin/sh
 # Tests that one farm's large clip is cataloged in seconds. It runs in an empty folder.
 set -eu
+. "$(dirname "$0")/helpers/timing.sh"
 
 # Prints a clip of $1 bales, whose results have a standard deviation of $2 tolerances. The first ten
 # are odd ones, which are near the others on micron but too far to be averaged with many of them.
@@ -19,14 +20,10 @@ clip() {
     }'
 }
 
-# Catalogs clip.csv in lots of $1 to $2 bales. The limit is on processor time, so that a busy machine
-# doesn't fail the test.
+# Catalogs clip.csv in lots of $1 to $2 bales.
 expect_quick() {
-  (
-    ulimit -t 30
-    exec "$PROGRAM" clip.csv --min-bales "$1" --max-bales "$2" \
-      -t micron=0.5 -t strength=4 -t yield=3 > catalog
-  ) || { echo "lots of $1 to $2 bales failed, or took over 30 s"; exit 1; }
+  run_within 30 clip.csv --min-bales "$1" --max-bales "$2" \
+    -t micron=0.5 -t strength=4 -t yield=3 > catalog
 }
 
 # A few odd bales in an even clip, when the clerk sets no real maximum.
