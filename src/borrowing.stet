@@ -35,8 +35,6 @@ fn Search.borrow_first(self, candidates: [Size], taken: [Size], edit remnants: R
   claim result is not none or identical(remnants, old remnants)
 
   for nth, at in candidates {
-    invariant identical(remnants, old remnants)
-
     // Only the bale's own lot is affected.
     prove every other, draft in @drafts {
       if @lot_of[at] != other {
@@ -96,6 +94,8 @@ fn Search.borrowed_lot_from(self, seed: Size) -> List<Size>? {
 
     // Every lot can spare all that has been taken from it so far.
     invariant members.size <= @limits.max_bales and @could_lose(members)
+
+    // What's left of each lender is on record, so that it needn't be worked out again.
     invariant @are_remnants(remnants, members)
 
     if members.size == @limits.max_bales { return none }

@@ -25,8 +25,6 @@ pub fn number_lots(
   first = first_lot else ((published.max() else 0) + 1)
   var numbered = List<NumberedLot>()
   for nth, lot in take lots {
-    invariant are_numbered_from(first, numbered, (old lots)[..nth])
-
     numbered.push(NumberedLot { number: first + nth, is_kept: false, lot })
   }
 

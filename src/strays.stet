@@ -39,7 +39,6 @@ pub fn near_count_if_stray(bale: Bale, peers: [Bale], limits: Limits) -> Int? {
   tests = List.filled_by(limits.tests.size, test => test)
   var count = 0
   for at, peer in peers {
-    invariant count < limits.min_bales
     invariant count == peers[..at].count(done => are_near_on_all_tests(bale, done, limits))
 
     if tests.all(test => is_near(bale, peer, test, limits)) { count += 1 }
