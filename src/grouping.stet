@@ -27,16 +27,16 @@ fn search_pool(pool: [Size], bales: [Bale], limits: Limits) -> List<List<Size>> 
   }
 
   found = grown_or_best_lots(pool.map(at => bales[at]), limits)
-  renumbered = found.map(members => members.map(member => pool[member]))
+  in_sale = found.map(members => members.map(member => pool[member]))
   prove every index, members in found {
-    bales_at(bales, renumbered[index]) == bales_at(bales_at(bales, pool), members)
+    bales_at(bales, in_sale[index]) == bales_at(bales_at(bales, pool), members)
   }
 
   prove every member, at in pool {
-    if is_placed(member, found) { is_placed(at, renumbered) }
+    if is_placed(member, found) { is_placed(at, in_sale) }
   }
 
-  renumbered
+  in_sale
 }
 
 // Returns the lots of the whole sale, pool by pool, as positions in `bales`.

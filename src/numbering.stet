@@ -20,6 +20,7 @@ pub fn number_lots(
   first_lot: LotNumber?,
   published: [LotNumber],
 ) -> List<NumberedLot> {
+  claim never panics
   claim are_numbered_from(first_lot else ((published.max() else 0) + 1), result, old lots)
 
   first = first_lot else ((published.max() else 0) + 1)
@@ -34,6 +35,7 @@ pub fn number_lots(
 // Refuses what `number_lots` returned if any of its numbers is too high or is already published.
 pub fn check_numbers(new_lots: [NumberedLot], published: [LotNumber]) {
   proved require every nth, entry in new_lots { entry.number == new_lots[0].number + nth }
+  claim never panics
   claim succeeds == every entry in new_lots {
     entry.number <= max_lot_number and every number in published { number != entry.number }
   }
